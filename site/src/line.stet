@@ -141,6 +141,16 @@ pub fn Line.closed(self) -> Line {
 // The tips that a side has been paid so far.
 pub fn Line.earned(self, side: Side) -> Int { @tips_before(@served, side) }
 
+// From one moment to a later one, a side is paid one tip for each of its clients who was served in
+// between, and nothing else.
+pub proof fn pays_once(earlier: Line, later: Line, side: Side) {
+  require later.follows(earlier)
+
+  spec newly_served = range_list(earlier.served, later.served)
+  claim later.earned(side)
+    == earlier.earned(side) + newly_served.sum(place => later.tip_for(side, place))
+}
+
 // How far ahead a side would be in this line if it closed now.
 pub fn Line.lead(self, side: Side) -> Int {
   @tips_before(@people.size, side) - @tips_before(@people.size, side.other())
@@ -159,7 +169,7 @@ fn Line.tips_before(self, end: Size, side: Side) -> Int {
   total
 }
 
-spec fn Line.tip_for(self, side: Side, place: Int) -> Int {
+pub spec fn Line.tip_for(self, side: Side, place: Int) -> Int {
   if 0 <= place < @people.size and @people[place].side == side { @tips[place] } else { 0 }
 }
 
