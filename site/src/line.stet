@@ -13,6 +13,26 @@ pub data Person { ticket: Place, side: Side?, excuses: u8 }
 pub type Bag = in_hand | left_at(Place) | gone
 pub type Move = advance | swap(Place) | bag(Place)
 
+pub const move_count = 1 + 2 * max_people
+
+// Numbers the moves from 0, so that a loop can try all of them.
+pub fn move_numbered(number: Int) -> Move {
+  require 0 <= number < move_count
+
+  if number == 0 { return :advance }
+  if number <= max_people { :swap(number - 1) } else { :bag(number - 1 - max_people) }
+}
+
+pub fn Move.number(self) -> Int {
+  claim 0 <= result < move_count and move_numbered(result) == self
+
+  match self {
+    :advance => 0
+    :swap(place) => 1 + place
+    :bag(place) => 1 + max_people + place
+  }
+}
+
 // Whoever is served in a place pays its tip to their side. The first `served` people have been.
 pub type Line {
   pub readonly counter: Counter,
