@@ -1,4 +1,5 @@
 // Solves a line by itself, along with every position that it can turn into.
+import ./heat { Heat }
 import ./line { Line, Move, move_count, move_numbered }
 import ./perfect_play { best_lead, first_lead, is_best_turn, lead_after_move, move_reaches }
 import ./side { BySide, Side }
@@ -11,6 +12,7 @@ pub type Solved {
   pub readonly line: Line,
   pub readonly first: BySide<Int>,
   pub readonly choices: BySide<List<Choice>>,
+  pub readonly heat: Heat,
 }
   claim @first.you == first_lead([@line], :you) and @first.rival == first_lead([@line], :rival)
   claim lists_the_moves(@choices.you, @line, :you, move_count)
@@ -58,7 +60,8 @@ fn Known.solve(edit self, line: Line) -> Frozen<Solved> {
   if @positions.get(line) is some(solved) { return solved }
   choices = BySide { you: @choices_for(line, :you), rival: @choices_for(line, :rival) }
   first = BySide { you: best_start(line, :you, choices), rival: best_start(line, :rival, choices) }
-  solved = Frozen.of(Solved { id: @positions.size, line, first, choices })
+  heat = if first.you == -first.rival { Heat.settled(first.you) } else { heat_of(choices) }
+  solved = Frozen.of(Solved { id: @positions.size, line, first, choices, heat })
   @positions[line] = solved
   solved
 }
@@ -75,6 +78,13 @@ fn Known.choices_for(edit self, line: Line, side: Side) -> List<Choice> {
   }
 
   choices
+}
+
+fn heat_of(choices: BySide<List<Choice>>) -> Heat {
+  Heat.contested((side, fee) => {
+    leads = choices.of_side(side).map(choice => choice.next.heat.lead(side, side.other(), fee))
+    leads.max() else panic("a line in which only one side can move is settled")
+  })
 }
 
 // A side makes its best move, or waits and lets the other choose between moving and closing time.
