@@ -1,0 +1,50 @@
+// Deals the five lines for a numbered day. The same number always gives the same game.
+import random
+import ./counter { Counter }
+import ./game { Game }
+import ./line { Line, Person }
+import ./notation { line_of }
+import ./openings { openings_at }
+import ./solved { solve }
+
+pub fn deal(day: Int) -> Game {
+  var generator = random.new(day)
+  var lines = List<Line>()
+  for counter in Counter.all {
+    openings = openings_at(counter)
+    lines.push(line_of(counter, openings[generator.below(openings.size)]))
+  }
+
+  means = lines.map(line => solve(line).heat.mean)
+  exchanges = fairest_exchanges(means)
+  for at in 0..lines.size {
+    if has_bit(exchanges, at) { lines[at] = with_sides_exchanged(lines[at]) }
+  }
+
+  Game(lines, :you)
+}
+
+// Has a bit set for each line whose sides should be exchanged, so that the lines' fair values come
+// as near to canceling out as they can without putting you behind.
+fn fairest_exchanges(means: [Int]) -> Int {
+  all = List.filled_by(1 << means.size, exchanges => exchanges)
+  not_behind = all.filter(exchanges => total_mean(means, exchanges) >= 0)
+  not_behind.min_by(exchanges => total_mean(means, exchanges))
+    else panic("a total or its opposite isn't negative")
+}
+
+fn total_mean(means: [Int], exchanges: Int) -> Int {
+  var total = 0
+  for at, mean in means {
+    total += if has_bit(exchanges, at) { -mean } else { mean }
+  }
+
+  total
+}
+
+fn has_bit(bits: Int, at: Size) -> Bool { (bits >> at) & 1 == 1 }
+
+fn with_sides_exchanged(line: Line) -> Line {
+  people = line.people.map(person => Person { ..person, side: person.side?.other() })
+  Line(line.counter, line.tips, people)
+}
