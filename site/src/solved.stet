@@ -77,7 +77,8 @@ fn Known.choices_for(edit self, line: Line, side: Side) -> List<Choice> {
     if line.after(side, move) is some(next) { choices.push(Choice { move, next: @solve(next) }) }
   }
 
-  choices
+  // A search of the combined game is much quicker if it tries the good moves first.
+  choices.sorted_by(choice => -side.sign() * choice.next.heat.mean)
 }
 
 fn heat_of(choices: BySide<List<Choice>>) -> Heat {

@@ -1,0 +1,58 @@
+// A game together with the solutions of its lines.
+import ./game { Game, Turn }
+import ./line { Line, Move }
+import ./side { Side }
+import ./solved { Solved, solve }
+
+// The solutions are always those of the lines as they now stand, so no quoted result is stale.
+pub type Position { pub readonly game: Game, pub readonly parts: List<Frozen<Solved>> }
+  claim lines_of(@parts) == @game.lines
+
+pub spec fn lines_of(parts: [Frozen<Solved>]) -> [Line] { parts.map(part => part.line) }
+
+pub fn Position.new(take game: Game) -> Position {
+  claim result.game == game
+
+  Position { parts: game.lines.map(solve), game }
+}
+
+// The position after the mover's turn, or none if the turn isn't allowed.
+pub fn Position.after(self, turn: Turn) -> Position? {
+  claim result?.game == @game.after(turn)
+
+  game = try @game.after(turn)
+  :act(at, move) = turn
+    else return if game.is_over() { Position(game) } else { Position { game, parts: @parts } }
+  var parts = @parts
+  parts[at] = part_after(@parts[at], @game.mover, move)
+  Position { game, parts }
+}
+
+fn part_after(part: Solved, side: Side, move: Move) -> Frozen<Solved> {
+  claim part.line.after(side, move) == result.line
+
+  found = part.choices.of_side(side).first_where(choice => choice.move == move)
+  (found else panic("every legal move is listed")).next
+}
+
+// Every turn that the mover may take.
+pub fn Position.turns(self) -> List<Turn> {
+  if @game.is_over() { return [] }
+  var turns: List<Turn> = [:wait]
+  for at, part in @parts {
+    for choice in part.choices.of_side(@game.mover) { turns.push(:act(at, choice.move)) }
+  }
+
+  turns
+}
+
+// The indexes of the lines, in order of urgency.
+pub fn most_urgent_first(parts: [Frozen<Solved>]) -> List<Size> {
+  claim every at in result { at < parts.size }
+  claim every at in 0..parts.size { result.has(at) }
+
+  var order: List<Size> = List.filled_by(parts.size, at => at)
+  prove every at in 0..parts.size { order[at] == at and order.has(at) }
+  order.sort_by(at => -parts[at].heat.urgency())
+  order
+}
