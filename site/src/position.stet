@@ -35,17 +35,6 @@ fn part_after(part: Solved, side: Side, move: Move) -> Frozen<Solved> {
   (found else panic("every legal move is listed")).next
 }
 
-// Every turn that the mover may take.
-pub fn Position.turns(self) -> List<Turn> {
-  if @game.is_over() { return [] }
-  var turns: List<Turn> = [:wait]
-  for at, part in @parts {
-    for choice in part.choices.of_side(@game.mover) { turns.push(:act(at, choice.move)) }
-  }
-
-  turns
-}
-
 // The indexes of the lines, in order of urgency.
 pub fn most_urgent_first(parts: [Frozen<Solved>]) -> List<Size> {
   claim every at in result { at < parts.size }

@@ -1,11 +1,12 @@
 import ./counter { Counter }
 import ./days { deal }
+import ./gauges { ranked_turns }
 import ./helpers { Spot, brute_force, line_from }
 import ./notation { line_of }
 
 fn solution_of(game: Game, max_steps: Size = 10_000) -> Solution? {
   position = Position(game)
-  solve(position, position.turns(), max_steps)
+  solve(position, ranked_turns(position), max_steps)
 }
 
 test "with three simple fights, the sides take the largest that's left in turn" {
