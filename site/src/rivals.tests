@@ -24,6 +24,7 @@ test "a rival plays legally to the end, whatever you do" {
       rival.choose(position, last)
     }
 
+    expect position.game.after(turn) is not none
     position = position.after(turn) else panic("that turn isn't allowed")
     last = turn
   }
