@@ -1,0 +1,130 @@
+// Draws one line: its shop on the left, and the people who are waiting outside.
+import icons { Icon }
+import ../counter { Counter }
+import ../line { Line, max_people }
+import ../side { Side }
+import ../signs { name_of }
+import ./figures { Coin, Figure, Suitcase, side_class }
+
+// The buttons under a scene are laid out in these proportions too, in style.css.
+const shop_width = 128
+const place_width = 72
+const scene_width = shop_width + max_people * place_width
+const ground = 78
+const door_x = 104
+
+// Whoever has been served has gone in at the door.
+fn place_x(line: Line, place: Int) -> Int {
+  if place < line.served { return door_x }
+  shop_width + (place - line.served) * place_width + place_width / 2
+}
+
+pub view Scene(line: Line) {
+  <svg class="scene" viewBox="0 0 {scene_width} 104" role="img" aria-label={describe(line)}>
+    <rect class="pavement" y={ground} width={scene_width} height="27"/>
+    <Shop line={line}/>
+    for place, tip in line.tips key place {
+      <g
+        class="place moving"
+        class.served={place < line.served}
+        style.translate="{place_x(line, place) - 17}px {ground + 14}px"
+      >
+        <Coin tip={tip}/>
+      </g>
+    }
+    // People are drawn in the order of their tickets, so that a swap slides them past each other.
+    for ticket in 0..line.people.size {
+      place = line.people.find_where(person => person.ticket == ticket) else continue
+      <Queuer line={line} place={place}/>
+    }
+    for side in Side.all {
+      place = line.bag_place(side) else continue
+      <g class="bag moving {side.name}" style.translate="{place_x(line, place) - 23}px {ground}px">
+        <Suitcase/>
+      </g>
+    }
+    if line.is_closed() {
+      <text class="all-served" x={(shop_width + scene_width) / 2} y="48">{describe(line)}</text>
+    }
+  </svg>
+}
+
+view Queuer(line: Line, place: Size) {
+  person = line.people[place]
+
+  <g
+    class="person moving {side_class(person.side)}"
+    class.served={place < line.served}
+    style.translate="{place_x(line, place)}px {ground}px"
+  >
+    <Figure person={person} skin={(person.ticket + Int(line.counter)) % 4}/>
+    <text class="name" x="-4" y="18">{name_of(line.counter, person)}</text>
+  </g>
+}
+
+// The shop's window shows the tips that have been paid, in the color of whoever got each.
+view Shop(line: Line) {
+  <g class="shop" class.closed={line.is_closed()}>
+    <rect class="wall" x="6" y="6" width="118" height="72"/>
+    <rect class="window" x="12" y="26" width="72" height="47" rx="2"/>
+    <rect class="door" x="90" y="30" width="28" height="48" rx="2"/>
+    <g class="emblem" transform="translate(95 42) scale(0.75)">
+      <Icon name={emblem_of(line.counter)}/>
+    </g>
+    for stripe in 0..9 {
+      <path
+        class="awning"
+        class.pale={stripe % 2 == 1}
+        d="M{2 + stripe * 14} 6 h14 v13 a7 6 0 0 1 -14 0 Z"
+      />
+    }
+    <rect class="awning" x="1" y="3" width="128" height="4" rx="2"/>
+    for place in 0..line.served {
+      <g
+        class="paid {side_class(line.people[place].side)}"
+        transform="translate({25 + place % 3 * 23} {39 + place / 3 * 22})"
+      >
+        <Coin tip={line.tips[place]}/>
+      </g>
+    }
+  </g>
+}
+
+fn emblem_of(counter: Counter) -> icons.Drawing {
+  match counter {
+    :bakery => icons.croissant
+    :post_office => icons.mail
+    :pharmacy => icons.pill
+    :box_office => icons.ticket
+    :station => icons.train_front
+  }
+}
+
+// Says in words what the scene shows.
+fn describe(line: Line) -> Text {
+  if line.is_closed() {
+    return "All served: {line.earned(:you)} for you, {line.earned(:rival)} for your rival."
+  }
+
+  List
+    .filled_by(line.people.size - line.served, at => describe_place(line, line.served + at))
+    .join(" ")
+}
+
+fn describe_place(line: Line, place: Size) -> Text {
+  person = line.people[place]
+  role = match person.side {
+    some(:you) => "your client"
+    some(:rival) => "rival client"
+    none => "stranger"
+  }
+
+  var facts: List<Text> = [name_of(line.counter, person), role, "tip {line.tips[place]}"]
+  if person.excuses > 0 {
+    facts.push(Int(person.excuses).with_noun("excuse", "excuses"))
+  }
+
+  if line.bag_place(:you) == place { facts.push("by your bag") }
+  if line.bag_place(:rival) == place { facts.push("by your rival's bag") }
+  "{facts.join(", ")}."
+}

@@ -1,0 +1,18 @@
+.line {
+  display: grid;
+  grid-template-columns: minmax(13rem, 2fr) 5fr 11.5rem;
+  background: var(--paper);
+  border: 1px solid var(--edge);
+  border-radius: 10px;
+  overflow: hidden;
+}
+
+.board { display: flex; flex-direction: column; justify-content: end; min-width: 0; background: linear-gradient(#e6f0f2, var(--paper) 70%) }
+
+.sign { padding: .4rem .5rem .4rem .7rem }
+.sign header { display: flex; align-items: center; gap: .2rem }
+.sign h2 { margin: 0 auto 0 0; font: 700 1.15rem/1.25 var(--font-heading); color: var(--shop) }
+.spare { width: 17px }
+.sign ul { display: grid; gap: 2px; margin: 2px 0 0; padding: 0; font-size: .74rem; line-height: 1.22; color: var(--faint) }
+.sign li { display: grid; grid-template-columns: 1.15rem 1fr; margin: 0 }
+.sign b { color: var(--ink) }

@@ -1,0 +1,49 @@
+// One row of the street: a counter's rules and its line.
+import icons { Icon }
+import ../line { Line }
+import ../side { Side }
+import ../signs { advance_sign, bag_sign, swap_sign, title_of }
+import ./figures { Suitcase }
+import ./scene { Scene }
+
+pub view LineRow(line: Line) {
+  <section class="line {line.counter.name}" aria-label={title_of(line.counter)}>
+    <Sign line={line}/>
+    <div class="board">
+      <Scene line={line}/>
+    </div>
+  </section>
+}
+
+view Sign(line: Line) {
+  counter = line.counter
+
+  <div class="sign">
+    <header>
+      <h2>{title_of(counter)}</h2>
+      for side in Side.all {
+        if line.bags.of_side(side) is not :in_hand or line.is_closed() { continue }
+        label = if side is :you { "You still have a bag" } else { "Your rival still has a bag" }
+        <svg
+          class="spare {side.name}"
+          viewBox="-11 -19 22 21"
+          role="img"
+          aria-label={label}
+          data-tip={label}
+        >
+          <Suitcase/>
+        </svg>
+      }
+    </header>
+    <ul>
+      <li>
+        <Icon name={icons.bell_ring}/>
+        <span><b>"Advance"</b>" {advance_sign(counter.advance)}"</span>
+      </li>
+      <li>
+        <Icon name={icons.arrow_left_right}/><span><b>"Swap"</b>" {swap_sign(counter.swap)}"</span>
+      </li>
+      <li><Icon name={icons.briefcase}/><span><b>"Bag"</b>" {bag_sign(counter.bag)}"</span></li>
+    </ul>
+  </div>
+}
