@@ -29,7 +29,26 @@ h2, h3 { font-family: var(--font-heading) }
 .station { --shop: #30599c }
 
 .page { max-width: 94rem; margin: 0 auto; padding: .6rem 1.1rem 1rem }
-.street { display: grid; gap: .45rem; align-content: start }
+.masthead { display: flex; flex-wrap: wrap; align-items: center; gap: .3rem .8rem; margin-bottom: .7rem }
+.masthead h1 { margin: 0; font-size: 1.7rem }
+.masthead p { margin: 0 auto 0 0; color: var(--faint) }
+
+.table-top { display: grid; grid-template-columns: minmax(0, 1fr) 19.5rem; gap: .7rem; align-items: start }
+.street, .sidebar { display: grid; grid-template-columns: minmax(0, 1fr); gap: .55rem }
+
+.panel {
+  display: grid;
+  gap: .5rem;
+  padding: .7rem .8rem;
+  border: 1px solid var(--edge);
+  border-radius: 10px;
+  background: var(--paper);
+  font-size: .875rem;
+  line-height: 1.4;
+}
+
+.panel :is(p, h2, h3) { margin: 0 }
+.panel h2 { font-size: 1.15rem; line-height: 1.25 }
 
 @keyframes appear { from { opacity: 0 } }
 

@@ -1,13 +1,25 @@
-import ./days { deal }
+import widgets/tooltips
+import ./session
+import ./views/scoreboard { Scoreboard }
 import ./views/street { LineRow }
-
-var game = deal(1)
 
 view Page() {
   <div class="page light">
-    <h1>"Five Lines at Once"</h1>
-    <main class="street">
-      for line in @game.lines key line.counter { <LineRow line={line}/> }
+    <header class="masthead">
+      <h1>"Five Lines at Once"</h1>
+      <p>"Day {session.day}, against {session.rival.title}, who {session.rival.habit}"</p>
+      <button type="button" on.click={session.start(session.day + 1, session.rival)}>
+        "New game"
+      </button>
+    </header>
+    <main class="table-top">
+      <div class="street">
+        for at, line in session.game.lines key line.counter { <LineRow at={at} line={line}/> }
+      </div>
+      <div class="sidebar">
+        <Scoreboard/>
+      </div>
     </main>
+    <tooltips.Tooltips/>
   </div>
 }

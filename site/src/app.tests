@@ -1,4 +1,4 @@
-import test_tabs { css, open_tab }
+import test_tabs { css, open_tab, wait }
 
 with test_tabs
 
@@ -10,4 +10,50 @@ test "the street shows five counters, and who is waiting at each" {
   expect tab.attribute(css(".bakery .scene"), "aria-label")
     == "Ada, your client, tip 12. Ben, rival client, tip 8, 2 excuses. Cleo, stranger, tip 7. "
       + "Dev, rival client, tip 6, 1 excuse. Eve, your client, tip 1, 1 excuse."
+}
+
+test "a line offers just the moves that its rules allow" {
+  tab = open_tab("/")
+  expect tab.count(css(".bakery .move")) == 4
+  for label in [
+    "Advance to serve Ada",
+    "Swap Eve with Dev",
+    "Leave a bag by Ada",
+    "Leave a bag by Eve",
+  ] {
+    expect tab.is_visible(label)
+  }
+}
+
+test "advancing pays both sides' clients once, even on a double click, and changes no other line" {
+  tab = open_tab("/")
+  bakery = tab.attribute(css(".bakery .scene"), "aria-label")
+  tab.double_click("Advance to serve Gia and Hal")
+  expect tab.texts(css(".scores dd")) == ["15", "9"]
+  expect tab.texts(css(".paid.you")) == ["15"] and tab.texts(css(".paid.rival")) == ["9"]
+  expect tab.attribute(css(".bakery .scene"), "aria-label") == bakery
+  expect tab.texts(css(".news"))
+    == ["You advanced to serve Gia and Hal at the post office. Juno is thinking…"]
+  wait(2s)
+  expect tab.is_visible("Your turn.") and tab.is_visible("Juno moved here")
+}
+
+test "a swap is previewed, and then draws each person in the other's place" {
+  tab = open_tab("/")
+  (eve, dev) = (css(".bakery .person.you:has(.excuse)"), css(".bakery .person.rival:has(.skin-3)"))
+  eves_place = tab.attribute(eve, "style")
+  tab.hover("Swap Eve with Dev")
+  expect tab.count(css(".spotlight")) == 2
+  tab.click("Swap Eve with Dev")
+  expect tab.attribute(dev, "style") == eves_place and tab.count(css(".spotlight")) == 0
+}
+
+test "undo restores the start, whether or not the rival has answered" {
+  tab = open_tab("/")
+  start = tab.texts(css("main"))
+  tab.click("Advance to serve Ada")
+  wait(each(300ms, 3s))
+  tab.click("Undo")
+  wait(3s)
+  expect tab.texts(css("main")) == start and tab.is_disabled("Undo")
 }

@@ -17,3 +17,6 @@
 .moving { transition: translate .6s ease-in-out, opacity .3s .4s, visibility .7s }
 .served { opacity: 0; visibility: hidden }
 .bag { animation: appear .4s }
+
+.spotlight { fill: #ffd95e66 }
+.arrow { fill: none; stroke: var(--you); stroke-width: 2; stroke-linecap: round; stroke-linejoin: round }

@@ -1,12 +1,12 @@
 // Draws one line: its shop on the left, and the people who are waiting outside.
 import icons { Icon }
 import ../counter { Counter }
-import ../line { Line, max_people }
+import ../line { Line, Move, max_people }
 import ../side { Side }
 import ../signs { name_of }
 import ./figures { Coin, Figure, Suitcase, side_class }
 
-// The buttons under a scene are laid out in these proportions too, in style.css.
+// The buttons under a scene are laid out in these proportions too, in moves.css.
 const shop_width = 128
 const place_width = 72
 const scene_width = shop_width + max_people * place_width
@@ -19,10 +19,13 @@ fn place_x(line: Line, place: Int) -> Int {
   shop_width + (place - line.served) * place_width + place_width / 2
 }
 
-pub view Scene(line: Line) {
+pub view Scene(line: Line, preview: Move?) {
   <svg class="scene" viewBox="0 0 {scene_width} 104" role="img" aria-label={describe(line)}>
     <rect class="pavement" y={ground} width={scene_width} height="27"/>
     <Shop line={line}/>
+    if preview is some(move) and line.after(:you, move) is not none {
+      <Preview line={line} move={move}/>
+    }
     for place, tip in line.tips key place {
       <g
         class="place moving"
@@ -47,6 +50,32 @@ pub view Scene(line: Line) {
       <text class="all-served" x={(shop_width + scene_width) / 2} y="48">{describe(line)}</text>
     }
   </svg>
+}
+
+// Lights up the people whom a move of yours would affect.
+view Preview(line: Line, move: Move) {
+  match move {
+    :advance => for ahead in 0..line.advance_count(:you) {
+      <Spotlight line={line} place={line.served + ahead}/>
+    }
+    :swap(from) => {
+      to = line.swap_target(:you, from) else return
+      (start, end) = (place_x(line, from) - 6, place_x(line, to) + 10)
+      <Spotlight line={line} place={from}/>
+      <Spotlight line={line} place={to}/>
+      <path class="arrow" d="M{start} 16 C{start - 10} 0 {end + 16} 0 {end} 9 m4 -7 l-4 7 h8"/>
+    }
+    :bag(place) => {
+      <Spotlight line={line} place={place}/>
+      <g class="you" opacity="0.6" transform="translate({place_x(line, place) - 23} {ground})">
+        <Suitcase/>
+      </g>
+    }
+  }
+}
+
+view Spotlight(line: Line, place: Int) {
+  <rect class="spotlight" x={place_x(line, place) - 33} y="3" width="66" height="101" rx="8"/>
 }
 
 view Queuer(line: Line, place: Size) {

@@ -4,10 +4,9 @@
   background: var(--paper);
   border: 1px solid var(--edge);
   border-radius: 10px;
-  overflow: hidden;
 }
 
-.board { display: flex; flex-direction: column; justify-content: end; min-width: 0; background: linear-gradient(#e6f0f2, var(--paper) 70%) }
+.board { position: relative; display: flex; flex-direction: column; justify-content: end; min-width: 0; background: linear-gradient(#e6f0f2, var(--paper) 70%) }
 
 .sign { padding: .4rem .5rem .4rem .7rem }
 .sign header { display: flex; align-items: center; gap: .2rem }
@@ -16,3 +15,17 @@
 .sign ul { display: grid; gap: 2px; margin: 2px 0 0; padding: 0; font-size: .74rem; line-height: 1.22; color: var(--faint) }
 .sign li { display: grid; grid-template-columns: 1.15rem 1fr; margin: 0 }
 .sign b { color: var(--ink) }
+
+.flag {
+  position: absolute;
+  top: -.5rem;
+  right: .5rem;
+  padding: 0 .5rem;
+  border-radius: 1rem;
+  background: var(--side);
+  color: white;
+  font-size: .7rem;
+  font-weight: 700;
+  line-height: 1.5;
+  animation: appear .4s;
+}

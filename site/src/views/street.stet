@@ -1,16 +1,38 @@
 // One row of the street: a counter's rules and its line.
 import icons { Icon }
-import ../line { Line }
+import ../line { Line, Move }
+import ../session
 import ../side { Side }
 import ../signs { advance_sign, bag_sign, swap_sign, title_of }
 import ./figures { Suitcase }
+import ./moves { Moves }
 import ./scene { Scene }
 
-pub view LineRow(line: Line) {
-  <section class="line {line.counter.name}" aria-label={title_of(line.counter)}>
+pub view LineRow(at: Size, line: Line) {
+  var pointed: Move? = none
+
+  // A button that goes while it's under the pointer never says that the pointer has left.
+  task forget_pointer {
+    restart on line
+
+    @pointed = none
+  }
+
+  <section class="line {line.counter.name}" aria-label={title_of(line.counter)} tabindex="-1">
     <Sign line={line}/>
     <div class="board">
-      <Scene line={line}/>
+      if session.is_your_turn
+          and session.history.last_turn() is some(:act(last, _))
+          and last == at {
+        <span class="flag rival">"{session.rival.title} moved here"</span>
+      }
+      <Scene line={line} preview={if session.is_your_turn { @pointed } else { none }}/>
+      <Moves
+        line={line}
+        is_enabled={session.is_your_turn}
+        on.play={session.play(:act(at, value))}
+        on.point={@pointed = value}
+      />
     </div>
   </section>
 }

@@ -1,0 +1,17 @@
+.scores { display: grid; grid-template-columns: 1fr 1fr; gap: .4rem; margin: 0 }
+
+.scores div {
+  display: flex;
+  align-items: center;
+  justify-content: space-between;
+  gap: .4rem;
+  padding: .15rem .7rem;
+  border-radius: 8px;
+  background: var(--side);
+}
+
+.scores dt { color: white; font-weight: 700 }
+.scores dd { margin: 0; color: white; font: 700 1.7rem/1.3 var(--font-heading) }
+.news { min-height: 2.8em }
+.controls { display: flex; gap: .4rem }
+.controls button { flex: 1 }
