@@ -14,7 +14,7 @@ view Page() {
     </header>
     <main class="table-top">
       <div class="street">
-        for at, line in session.game.lines key line.counter { <LineRow at={at} line={line}/> }
+        for at, part in session.history.now.parts key at { <LineRow at={at} part={part}/> }
       </div>
       <div class="sidebar">
         <Scoreboard/>

@@ -57,3 +57,21 @@ test "undo restores the start, whether or not the rival has answered" {
   wait(3s)
   expect tab.texts(css("main")) == start and tab.is_disabled("Undo")
 }
+
+// The figures for day 1 come from a separate program.
+test "each line quotes its own results and urgency" {
+  tab = open_tab("/")
+  expect tab.texts(css(".results dd"))
+    == ["−1", "−9", "+8", "+4", "0", "−5", "+8", "+6", "−2", "−6"]
+  expect tab.texts(css(".urgency")) == ["≈ 4", "≈ 4", "≈ 3.5", "≈ 4", "≈ 4"]
+  expect tab.attribute(css(".pharmacy .needle"), "style") == "rotate: 63deg;"
+}
+
+test "a gauge previews a move, and then follows it" {
+  tab = open_tab("/")
+  tab.hover("Swap Eve with Dev")
+  expect tab.texts(css(".bakery .urgency")) == ["4 → 5"]
+  tab.click("Swap Eve with Dev")
+  expect tab.texts(css(".urgency")) == ["≈ 5", "≈ 4", "≈ 3.5", "≈ 4", "≈ 4"]
+  expect tab.texts(css(".bakery .results dd")) == ["+1", "−1"]
+}

@@ -1,5 +1,6 @@
 // Puts moves and results into words.
 import ./game { Game, Turn }
+import ./heat { ticks_per_coin }
 import ./line { Line, Move }
 import ./side { Side }
 import ./signs { name_at, the }
@@ -54,3 +55,18 @@ pub fn outcome(your_lead: Int, rival: Str) -> Text {
 
 expect [2, 0, -3].map(lead => outcome(lead, "Gus"))
   == ["You win by 2", "It's a tie", "Gus wins by 3"]
+
+// A number of ticks in coins, to the nearest tenth.
+pub fn coins(ticks: Int) -> Text {
+  tenths = (ticks.abs() * 10 + ticks_per_coin / 2) / ticks_per_coin
+  sign = if ticks < 0 { "−" } else { "" }
+  if tenths % 10 == 0 { "{sign}{tenths / 10}" } else { "{sign}{tenths / 10}.{tenths % 10}" }
+}
+
+pub fn signed_coins(ticks: Int) -> Text {
+  if ticks > 0 { "+{coins(ticks)}" } else { coins(ticks) }
+}
+
+pub fn signed(lead: Int) -> Text { signed_coins(lead * ticks_per_coin) }
+
+expect [78, 0, -8, -160].map(signed_coins) == ["+4.9", "0", "−0.5", "−10"]

@@ -1,22 +1,27 @@
-// One row of the street: a counter's rules and its line.
+// One row of the street: a counter's rules, its line and its gauge.
 import icons { Icon }
 import ../line { Line, Move }
 import ../session
 import ../side { Side }
 import ../signs { advance_sign, bag_sign, swap_sign, title_of }
+import ../solved { Solved }
 import ./figures { Suitcase }
+import ./gauge { Gauge }
 import ./moves { Moves }
 import ./scene { Scene }
 
-pub view LineRow(at: Size, line: Line) {
+pub view LineRow(at: Size, part: Frozen<Solved>) {
   var pointed: Move? = none
+  live preview = if session.is_your_turn { @pointed } else { none }
 
   // A button that goes while it's under the pointer never says that the pointer has left.
   task forget_pointer {
-    restart on line
+    restart on part.line
 
     @pointed = none
   }
+
+  line = part.line
 
   <section class="line {line.counter.name}" aria-label={title_of(line.counter)} tabindex="-1">
     <Sign line={line}/>
@@ -26,7 +31,7 @@ pub view LineRow(at: Size, line: Line) {
           and last == at {
         <span class="flag rival">"{session.rival.title} moved here"</span>
       }
-      <Scene line={line} preview={if session.is_your_turn { @pointed } else { none }}/>
+      <Scene line={line} preview={@preview}/>
       <Moves
         line={line}
         is_enabled={session.is_your_turn}
@@ -34,6 +39,7 @@ pub view LineRow(at: Size, line: Line) {
         on.point={@pointed = value}
       />
     </div>
+    <Gauge part={part} preview={@preview}/>
   </section>
 }
 

@@ -1,0 +1,32 @@
+.gauge {
+  display: grid;
+  grid-template-columns: 5.4rem 4.9rem;
+  justify-content: center;
+  align-content: center;
+  align-items: end;
+  gap: .45rem;
+  padding: .3rem 0;
+  text-align: center;
+}
+
+svg { display: block; width: 100%; fill: var(--ink) }
+small { display: block; color: var(--faint); font-size: .7rem; line-height: 1.2 }
+
+.band { fill: none; stroke-width: 12; transition: stroke .6s }
+.band-0 { stroke: #a9cbd4 }
+.band-1 { stroke: #f0d67c }
+.band-2 { stroke: #f2ae4e }
+.band-3 { stroke: #e5782c }
+.band-4 { stroke: #c23a1b }
+.settled .band { stroke: var(--pavement) }
+.needle { transition: rotate .8s cubic-bezier(.3, 1.3, .5, 1) }
+.next-needle { stroke: var(--you); stroke-width: 2; stroke-dasharray: 3 2 }
+
+.urgency { margin: 0; font: 700 1.2rem/1.5rem var(--font-heading); white-space: nowrap }
+.settled .urgency { color: var(--faint) }
+
+.results { display: block; margin: 0 }
+.results div { display: flex; align-items: baseline; justify-content: space-between; padding: .15rem 0 }
+.results div + div { border-top: 1px solid var(--edge) }
+dt { color: var(--faint); font-size: .74rem; white-space: nowrap }
+dd { margin: 0; color: var(--side, var(--ink)); font-size: 1.05rem; font-weight: 700 }
