@@ -1,5 +1,6 @@
 import widgets/tooltips
 import ./session
+import ./views/coach_panel { CoachPanel }
 import ./views/scoreboard { Scoreboard }
 import ./views/street { LineRow }
 
@@ -18,6 +19,7 @@ view Page() {
       </div>
       <div class="sidebar">
         <Scoreboard/>
+        if not session.game.is_over() { <CoachPanel/> }
       </div>
     </main>
     <tooltips.Tooltips/>

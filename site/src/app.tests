@@ -75,3 +75,30 @@ test "a gauge previews a move, and then follows it" {
   expect tab.texts(css(".urgency")) == ["≈ 5", "≈ 4", "≈ 3.5", "≈ 4", "≈ 4"]
   expect tab.texts(css(".bakery .results dd")) == ["+1", "−1"]
 }
+
+test "advice is an estimate until it's solved, and again on the next turn" {
+  tab = open_tab("/")
+  expect tab.texts(css(".advice .certainty")) == ["Estimate"]
+  expect tab.texts(css(".bakery .flag")) == ["Estimate: play here"]
+
+  // The lines' fair values add up to 1.5, and the turn is worth half of an urgency of 4.
+  expect tab.has_text(css(".advice"), "You should finish about 3.5 ahead.")
+  tab.click("Solve it exactly")
+  expect tab.texts(css(".advice .certainty")) == ["Solved"]
+  expect tab.has_text(css(".advice"), "If you both play perfectly, you finish 4 ahead.")
+  tab.click("Show the move")
+  tab.click(css(".suggested"))
+  expect tab.texts(css(".mark p")) == ["Nothing was better."]
+  wait(2s)
+  expect tab.texts(css(".advice .certainty")) == ["Estimate"] and tab.count(css(".suggested")) == 0
+}
+
+test "with advice off, nothing points to a line, but turns are still marked" {
+  tab = open_tab("/")
+  tab.click("Show the move")
+  expect tab.count(css(".advised, .suggested, .advice h3")) == 3
+  tab.click("Advice")
+  expect tab.count(css(".advised, .suggested, .advice h3")) == 0
+  tab.click("Wait")
+  expect tab.has_text(css(".mark"), "It cost you")
+}

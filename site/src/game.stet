@@ -4,6 +4,8 @@ import ./side { Side }
 
 pub type Turn = wait | act(at: Size, move: Move)
 
+pub fn Turn.is_in(self, line: Size) -> Bool { self is :act(at, _) and at == line }
+
 pub type Game {
   pub readonly lines: List<Line>,
   pub readonly mover: Side,

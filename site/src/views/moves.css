@@ -28,6 +28,7 @@
   transition: opacity .2s;
 }
 
+.suggested { border-color: var(--hot); background: var(--hot); color: white; box-shadow: 0 0 0 3px #c2490b44 }
 .move[aria-disabled="true"] { opacity: .4; cursor: default }
 
 @media (hover: hover) {

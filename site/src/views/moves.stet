@@ -4,7 +4,7 @@ import ../line { Line, Move }
 import ../words { move_label }
 
 // `on.point` sends the move that's under the pointer or has the focus, so that it can be previewed.
-pub view Moves(line: Line, is_enabled: Bool, on.play: Move, on.point: Move?) {
+pub view Moves(line: Line, suggested: Move?, is_enabled: Bool, on.play: Move, on.point: Move?) {
   <div class="moves">
     for column in 0..=line.people.size - line.served {
       <div>
@@ -12,6 +12,7 @@ pub view Moves(line: Line, is_enabled: Bool, on.play: Move, on.point: Move?) {
           <MoveButton
             line={line}
             move={move}
+            is_suggested={move == suggested}
             is_enabled={is_enabled}
             on.play={on.play(value)}
             on.point={on.point(value)}
@@ -29,11 +30,19 @@ fn moves_in_column(line: Line, column: Int) -> List<Move> {
   moves.filter(move => line.after(:you, move) is not none)
 }
 
-view MoveButton(line: Line, move: Move, is_enabled: Bool, on.play: Move, on.point: Move?) {
+view MoveButton(
+  line: Line,
+  move: Move,
+  is_suggested: Bool,
+  is_enabled: Bool,
+  on.play: Move,
+  on.point: Move?,
+) {
   // A disabled button would drop the keyboard's focus each time that the rival is thinking.
   <button
     type="button"
     class="plain move"
+    class.suggested={is_suggested}
     aria-label={move_label(line, move)}
     aria-disabled={not is_enabled}
     data-tip={move_label(line, move)}

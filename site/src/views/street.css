@@ -1,6 +1,6 @@
 .line {
   display: grid;
-  grid-template-columns: minmax(13rem, 2fr) 5fr 11.5rem;
+  grid-template-columns: minmax(13rem, 2fr) 5.2fr 12rem;
   background: var(--paper);
   border: 1px solid var(--edge);
   border-radius: 10px;
@@ -16,10 +16,11 @@
 .sign li { display: grid; grid-template-columns: 1.15rem 1fr; margin: 0 }
 .sign b { color: var(--ink) }
 
+.flags { position: absolute; top: -.55rem; right: .5rem; display: flex; gap: .3rem }
+.advised { --side: var(--hot) }
+.line:has(.advised) { border-color: var(--hot); box-shadow: 0 0 0 1px var(--hot) }
+
 .flag {
-  position: absolute;
-  top: -.5rem;
-  right: .5rem;
   padding: 0 .5rem;
   border-radius: 1rem;
   background: var(--side);

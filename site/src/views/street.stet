@@ -1,5 +1,6 @@
 // One row of the street: a counter's rules, its line and its gauge.
 import icons { Icon }
+import ../hints
 import ../line { Line, Move }
 import ../session
 import ../side { Side }
@@ -26,14 +27,13 @@ pub view LineRow(at: Size, part: Frozen<Solved>) {
   <section class="line {line.counter.name}" aria-label={title_of(line.counter)} tabindex="-1">
     <Sign line={line}/>
     <div class="board">
-      if session.is_your_turn
-          and session.history.last_turn() is some(:act(last, _))
-          and last == at {
-        <span class="flag rival">"{session.rival.title} moved here"</span>
-      }
+      <Flags at={at}/>
       <Scene line={line} preview={@preview}/>
       <Moves
         line={line}
+        suggested={
+          if hints.shown_turn is some(:act(advised, move)) and advised == at { move } else { none }
+        }
         is_enabled={session.is_your_turn}
         on.play={session.play(:act(at, value))}
         on.point={@pointed = value}
@@ -41,6 +41,17 @@ pub view LineRow(at: Size, part: Frozen<Solved>) {
     </div>
     <Gauge part={part} preview={@preview}/>
   </section>
+}
+
+view Flags(at: Size) {
+  <div class="flags">
+    if session.is_your_turn and session.history.last_turn() is some(turn) and turn.is_in(at) {
+      <span class="flag rival">"{session.rival.title} moved here"</span>
+    }
+    if hints.advice is some(advice) and advice.turn().is_in(at) {
+      <span class="flag advised">"{advice.label()}: play here"</span>
+    }
+  </div>
 }
 
 view Sign(line: Line) {

@@ -1,0 +1,26 @@
+// How much help you've asked the coach for, and the advice that results.
+import ./coach { Advice, estimate, work_out }
+import ./game { Game, Turn }
+import ./session
+
+pub var wants_advice = true
+
+// Each request is kept with the game that it was made in, so it lapses as soon as anything changes.
+var asked_to_solve: Game? = none
+var asked_for_move: Game? = none
+
+pub live advice: Advice? = if not @wants_advice or not session.is_your_turn {
+  none
+} else if @asked_to_solve == session.game {
+  work_out(session.history.now)
+} else {
+  estimate(session.history.now)
+}
+
+pub live shown_turn: Turn? = if @asked_for_move == session.game { @advice?.turn() } else { none }
+
+pub fn set_wants_advice(is_wanted: Bool) { @wants_advice = is_wanted }
+
+pub fn solve() { @asked_to_solve = session.game }
+
+pub fn show_move() { @asked_for_move = session.game }

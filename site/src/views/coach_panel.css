@@ -1,0 +1,13 @@
+header { display: flex; align-items: center; justify-content: space-between; gap: .5rem }
+h3 { font-size: 1rem; line-height: 1.25 }
+
+.advice { display: grid; gap: .35rem; align-content: start }
+.advice h3 { color: var(--hot); font-size: 1.1rem }
+
+/* This keeps the panels below from jumping while the rival thinks. */
+.roomy { min-height: 8.8rem }
+.requests { display: flex; gap: .4rem }
+.requests button { flex: 1 }
+
+.mark { padding: .4rem .6rem; border-radius: 8px; background: #e5f2ee }
+.mark.costly { background: #fbeadc }
