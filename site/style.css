@@ -59,3 +59,10 @@ h2, h3 { font-family: var(--font-heading) }
 /* An estimate is dashed wherever it appears, and whatever has been solved is solid. */
 .certainty { padding: 0 .5rem; border: 1px dashed var(--hot); border-radius: 1rem; color: var(--hot); font-size: .72rem; font-weight: 700; white-space: nowrap }
 .certainty.solved { border: 1px solid var(--ink); background: var(--ink); color: white }
+
+.chart { display: block; width: 100%; max-width: 26rem; margin-inline: auto; overflow: visible }
+.chart text { fill: var(--faint); font-size: 10.5px }
+.chart .middle { text-anchor: middle }
+.chart .before { text-anchor: end }
+.chart .axis { fill: none; stroke: #c9bca5 }
+.chart .estimated { fill: none; stroke: var(--hot); stroke-width: 1.5; stroke-dasharray: 4 3 }

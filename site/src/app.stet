@@ -1,10 +1,13 @@
 import widgets/tooltips
 import ./session
+import ./views/close_up { CloseUp }
 import ./views/coach_panel { CoachPanel }
 import ./views/scoreboard { Scoreboard }
 import ./views/street { LineRow }
 
 view Page() {
+  var inspected: Size = 0
+
   <div class="page light">
     <header class="masthead">
       <h1>"Five Lines at Once"</h1>
@@ -15,11 +18,16 @@ view Page() {
     </header>
     <main class="table-top">
       <div class="street">
-        for at, part in session.history.now.parts key at { <LineRow at={at} part={part}/> }
+        for at, part in session.history.now.parts key at {
+          <LineRow at={at} part={part} on.visit={@inspected = at}/>
+        }
       </div>
       <div class="sidebar">
         <Scoreboard/>
-        if not session.game.is_over() { <CoachPanel/> }
+        if not session.game.is_over() {
+          <CoachPanel/>
+          <CloseUp position={session.history.now} at={@inspected} on.select={@inspected = value}/>
+        }
       </div>
     </main>
     <tooltips.Tooltips/>

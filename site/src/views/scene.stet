@@ -119,7 +119,7 @@ view Shop(line: Line) {
   </g>
 }
 
-fn emblem_of(counter: Counter) -> icons.Drawing {
+pub fn emblem_of(counter: Counter) -> icons.Drawing {
   match counter {
     :bakery => icons.croissant
     :post_office => icons.mail

@@ -11,7 +11,7 @@ import ./gauge { Gauge }
 import ./moves { Moves }
 import ./scene { Scene }
 
-pub view LineRow(at: Size, part: Frozen<Solved>) {
+pub view LineRow(at: Size, part: Frozen<Solved>, on.visit) {
   var pointed: Move? = none
   live preview = if session.is_your_turn { @pointed } else { none }
 
@@ -24,7 +24,12 @@ pub view LineRow(at: Size, part: Frozen<Solved>) {
 
   line = part.line
 
-  <section class="line {line.counter.name}" aria-label={title_of(line.counter)} tabindex="-1">
+  <section
+    class="line {line.counter.name}"
+    aria-label={title_of(line.counter)}
+    tabindex="-1"
+    on.pointerenter={on.visit()}
+  >
     <Sign line={line}/>
     <div class="board">
       <Flags at={at}/>
