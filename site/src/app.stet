@@ -2,19 +2,19 @@ import widgets/tooltips
 import ./session
 import ./views/close_up { CloseUp }
 import ./views/coach_panel { CoachPanel }
+import ./views/new_game { NewGame }
 import ./views/scoreboard { Scoreboard }
 import ./views/street { LineRow }
 
 view Page() {
+  var is_choosing = false
   var inspected: Size = 0
 
   <div class="page light">
     <header class="masthead">
       <h1>"Five Lines at Once"</h1>
       <p>"Day {session.day}, against {session.rival.title}, who {session.rival.habit}"</p>
-      <button type="button" on.click={session.start(session.day + 1, session.rival)}>
-        "New game"
-      </button>
+      <button type="button" class="primary" on.click={@is_choosing = true}>"New game"</button>
     </header>
     <main class="table-top">
       <div class="street">
@@ -30,6 +30,7 @@ view Page() {
         }
       </div>
     </main>
+    if @is_choosing { <NewGame on.close={@is_choosing = false}/> }
     <tooltips.Tooltips/>
   </div>
 }

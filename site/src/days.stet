@@ -7,7 +7,9 @@ import ./notation { line_of }
 import ./openings { openings_at }
 import ./solved { solve }
 
-pub fn deal(day: Int) -> Game {
+pub type Day = Int where it >= 1, "Days are numbered from 1."
+
+pub fn deal(day: Day) -> Game {
   var generator = random.new(day)
   var lines = List<Line>()
   for counter in Counter.all {

@@ -1,8 +1,10 @@
 // The combined game: the sides take turns, and each turn is spent in one line or on waiting.
+import json { Json }
 import ./line { Line, Move }
 import ./side { Side }
 
 pub type Turn = wait | act(at: Size, move: Move)
+pub Turn is Json
 
 pub fn Turn.is_in(self, line: Size) -> Bool { self is :act(at, _) and at == line }
 

@@ -25,6 +25,16 @@ pub type History { pub readonly steps: List<Step>, pub readonly now: Position }
 
 pub fn History.new(take start: Game) -> History { History { steps: [], now: Position(start) } }
 
+// Saved turns may have been tampered with, so this stops at the first that isn't allowed.
+pub fn replay(take start: Game, turns: [Turn]) -> History {
+  var history = History(start)
+  for turn in turns {
+    if not history.play(turn) { break }
+  }
+
+  history
+}
+
 // Returns false, and changes nothing, if the turn isn't allowed.
 pub fn History.play(edit self, turn: Turn) -> Bool {
   claim if result { (old @now).game.after(turn) == @now.game } else { identical(self, old self) }

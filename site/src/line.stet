@@ -1,4 +1,5 @@
 // One line of people at one counter, and the moves that can be made in it.
+import json { Json }
 import ./counter { Counter }
 import ./side { BySide, Side }
 
@@ -12,6 +13,7 @@ pub data Person { ticket: Place, side: Side?, excuses: u8 }
 
 pub type Bag = in_hand | left_at(Place) | gone
 pub type Move = advance | swap(Place) | bag(Place)
+pub Move is Json
 
 pub const move_count = 1 + 2 * max_people
 

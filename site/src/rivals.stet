@@ -1,4 +1,5 @@
 // The rivals that you can play against. Each of the first three has a habit that can be exploited.
+import json { Json }
 import ./coach
 import ./game { Turn }
 import ./gauges { ranked_choices, ranked_turns }
@@ -10,6 +11,8 @@ pub table Rival | title: Str | habit: Str {
   steady        | "Stella"   | "follows the gauges"
   perfect       | "Prudence" | "solves the game"
 }
+
+pub Rival is Json
 
 // `last` is your latest turn.
 pub fn Rival.choose(self, position: Position, last: Turn?) -> Turn {

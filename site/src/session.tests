@@ -1,0 +1,72 @@
+import test_tabs { css, open_tab, wait }
+
+with test_tabs
+
+test "a new game takes the chosen day and rival, and the old rival doesn't answer in it" {
+  tab = open_tab("/")
+  first_day = tab.texts(css(".place"))
+  tab.click("Advance to serve Ada")
+  tab.click("New game")
+  tab.click("Gus grabs the biggest tip")
+  tab.click("Start")
+  wait(3s)
+  expect tab.is_visible("Day 2, against Gus, who grabs the biggest tip")
+  expect tab.texts(css(".place")) != first_day
+  expect tab.texts(css(".scores dd")) == ["0", "0"] and tab.count(css(".flag.rival")) == 0
+}
+
+test "a new game needs a proper day, and canceling changes nothing" {
+  tab = open_tab("/")
+  tab.click("New game")
+  tab.click("Gus grabs the biggest tip")
+  tab.type(css("[inputmode]"), each("", "0", "soon"))
+  expect tab.is_disabled("Start")
+  tab.click("Cancel")
+  expect tab.is_visible("Day 1, against Juno, who answers every threat")
+}
+
+test "a reload keeps the game, even while the rival is thinking, and keeps an undo" {
+  tab = open_tab("/")
+  tab.click("Advance to serve Ada")
+  tab.reload()
+  expect tab.texts(css(".scores dd")) == ["12", "0"]
+  wait(2s)
+  expect tab.is_visible("Your turn.")
+  answered = tab.texts(css("main"))
+  tab.reload()
+  expect tab.texts(css("main")) == answered
+  tab.click("Undo")
+  tab.reload()
+  expect tab.texts(css(".scores dd")) == ["0", "0"]
+}
+
+test "two tabs share one game, and the rival answers each turn once" {
+  (first, second) = (open_tab("/"), open_tab("/"))
+  first.click("Advance to serve Ada")
+  wait(3s)
+  second.click("Advance to serve Gia and Hal")
+  wait(3s)
+  expect first.texts(css(".scene")) == second.texts(css(".scene"))
+  expect first.texts(css(".scores dd")) == ["27", "9"] and first.is_visible("Your turn.")
+}
+
+test "a damaged save gives a fresh game" {
+  tab = open_tab("/")
+  tab.click("Advance to serve Ada")
+  text = tab.stored(:local, "day") else ""
+  tab.store(:local, "day", each("nonsense", text.replace("0", "7"), text.replace("1", "-1")))
+  tab.reload()
+  expect tab.texts(css(".scores dd")) == ["0", "0"] and tab.is_disabled("Undo")
+}
+
+test "with the storage full, a new game still starts and can be played" {
+  tab = open_tab("/")
+  tab.set_storage_full(true)
+  tab.click("New game")
+  tab.type(css("[inputmode]"), "5")
+  tab.click("Start")
+  tab.click("Wait")
+  wait(2s)
+  expect tab.is_visible("Day 5, against Juno, who answers every threat")
+    and tab.is_visible("Your turn.")
+}

@@ -1,0 +1,44 @@
+// Asks whom to play against, and on which day.
+import widgets/dialog
+import ../days { Day }
+import ../rivals { Rival }
+import ../session
+
+pub view NewGame(on.close) {
+  var day: Day? = if session.can_undo { session.day.checked_add(1) } else { session.day }
+  var rival = session.rival
+
+  fn start() {
+    session.start_day(@day else return, @rival)
+    on.close()
+  }
+
+  <dialog.Dialog aria-label="New game" on.close={on.close()}>
+    <form on.submit={start()}>
+      <h2>"New game"</h2>
+      <fieldset>
+        <legend>"Your rival, from the easiest to the hardest"</legend>
+        for choice in Rival.all {
+          <label>
+            <input
+              type="radio"
+              name="rival"
+              checked={@rival == choice}
+              on.change={@rival = choice}
+            />
+            <span><b>{choice.title}</b>" {choice.habit}"</span>
+          </label>
+        }
+      </fieldset>
+      <label>
+        "Day"
+        <input inputmode="numeric" value={edit @day}/>
+        <small>"Each number deals its own five lines, so a friend can play the same day."</small>
+      </label>
+      <footer>
+        <button type="button" on.click={on.close()}>"Cancel"</button>
+        <button class="primary" disabled={@day is none}>"Start"</button>
+      </footer>
+    </form>
+  </dialog.Dialog>
+}
