@@ -48,6 +48,8 @@ h2, h3 { font-family: var(--font-heading) }
 }
 
 .panel :is(p, h2, h3) { margin: 0 }
+.controls { display: flex; gap: .4rem }
+.controls button { flex: 1 }
 .panel h2 { font-size: 1.15rem; line-height: 1.25 }
 
 @keyframes appear { from { opacity: 0 } }

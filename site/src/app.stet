@@ -3,6 +3,7 @@ import ./session
 import ./views/close_up { CloseUp }
 import ./views/coach_panel { CoachPanel }
 import ./views/new_game { NewGame }
+import ./views/review_panel { ReviewPanel }
 import ./views/scoreboard { Scoreboard }
 import ./views/street { LineRow }
 
@@ -24,7 +25,9 @@ view Page() {
       </div>
       <div class="sidebar">
         <Scoreboard/>
-        if not session.game.is_over() {
+        if session.game.is_over() {
+          <ReviewPanel/>
+        } else {
           <CoachPanel/>
           <CloseUp position={session.history.now} at={@inspected} on.select={@inspected = value}/>
         }

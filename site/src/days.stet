@@ -9,6 +9,8 @@ import ./solved { solve }
 
 pub type Day = Int where it >= 1, "Days are numbered from 1."
 
+pub fn day_after(day: Day) -> Day { day.checked_add(1) else 1 }
+
 pub fn deal(day: Day) -> Game {
   var generator = random.new(day)
   var lines = List<Line>()

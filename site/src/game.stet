@@ -57,6 +57,8 @@ pub fn Game.after(self, turn: Turn) -> Game? {
   Game { lines, mover: @mover.other(), other_waited: turn is :wait }
 }
 
+pub fn Game.your_lead(self) -> Int { @score(:you) - @score(:rival) }
+
 // The tips that a side has been paid so far.
 pub fn Game.score(self, side: Side) -> Int {
   claim result == @lines.sum(line => range_list(0, line.served).sum(at => line.tip_for(side, at)))

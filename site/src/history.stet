@@ -74,7 +74,11 @@ pub fn History.your_last_step(self) -> read Step? { @steps.last_where(step => st
 
 // Takes back your latest turn, and the rival's answer to it.
 pub fn History.undo(edit self) {
-  at = @steps.find_last_where(step => step.side() is :you) else return
+  @rewind(@steps.find_last_where(step => step.side() is :you) else return)
+}
+
+// Goes back to just before the step at this index.
+pub fn History.rewind(edit self, at: Size) {
   @now = @steps[at].before
   @steps.truncate(at)
 }

@@ -1,7 +1,7 @@
 // The game that's being played on this page, and the rival who answers your turns.
 import json { Json }
 import storage
-import ./days { Day, deal }
+import ./days { Day, day_after, deal }
 import ./game { Turn }
 import ./history { History, replay }
 import ./rivals { Rival }
@@ -32,6 +32,13 @@ pub fn undo() {
   @history.undo()
   save()
 }
+
+pub fn rewind(at: Size) {
+  @history.rewind(at)
+  save()
+}
+
+pub fn go_on() { start_day(day_after(@day), @rival) }
 
 pub fn start_day(new_day: Day, new_rival: Rival) {
   @saved.set(SavedDay { day: new_day, rival: new_rival })

@@ -6,8 +6,6 @@ h3 { font-size: 1rem; line-height: 1.25 }
 
 /* This keeps the panels below from jumping while the rival thinks. */
 .roomy { min-height: 8.8rem }
-.requests { display: flex; gap: .4rem }
-.requests button { flex: 1 }
 
 .mark { padding: .4rem .6rem; border-radius: 8px; background: #e5f2ee }
 .mark.costly { background: #fbeadc }

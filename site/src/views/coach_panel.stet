@@ -50,7 +50,7 @@ view Recommendation(advice: Advice) {
   if hints.shown_turn is some(:act(at, move)) {
     <p><b>"{move_label(position.game.lines[at], move)}."</b></p>
   }
-  <div class="requests">
+  <div class="controls">
     if hints.shown_turn is none and advice.turn() is not :wait {
       <button type="button" class="small" on.click={hints.show_move()}>"Show the move"</button>
     }

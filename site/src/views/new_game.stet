@@ -1,11 +1,11 @@
 // Asks whom to play against, and on which day.
 import widgets/dialog
-import ../days { Day }
+import ../days { Day, day_after }
 import ../rivals { Rival }
 import ../session
 
 pub view NewGame(on.close) {
-  var day: Day? = if session.can_undo { session.day.checked_add(1) } else { session.day }
+  var day: Day? = if session.can_undo { day_after(session.day) } else { session.day }
   var rival = session.rival
 
   fn start() {

@@ -13,5 +13,3 @@
 .scores dt { color: white; font-weight: 700 }
 .scores dd { margin: 0; color: white; font: 700 1.7rem/1.3 var(--font-heading) }
 .news { min-height: 2.8em }
-.controls { display: flex; gap: .4rem }
-.controls button { flex: 1 }

@@ -32,9 +32,7 @@ pub view Scoreboard() {
 
 fn prompt() -> Text {
   (game, rival) = (session.game, session.rival.title)
-  if game.is_over() {
-    return "{outcome(game.score(:you) - game.score(:rival), rival)}."
-  }
+  if game.is_over() { return "{outcome(game.your_lead(), rival)}." }
 
   if session.is_rivals_turn { return "{rival} is thinking…" }
   if session.history.steps.is_empty() {
