@@ -1,24 +1,23 @@
+import icons { Icon }
 import widgets/tooltips
+import ./lessons { Lesson }
 import ./session
 import ./views/close_up { CloseUp }
 import ./views/coach_panel { CoachPanel }
+import ./views/lesson_panel { LessonPanel }
 import ./views/new_game { NewGame }
 import ./views/review_panel { ReviewPanel }
 import ./views/scoreboard { Scoreboard }
 import ./views/street { LineRow }
 
 view Page() {
-  var is_choosing = false
   var inspected: Size = 0
 
   <div class="page light">
-    <header class="masthead">
-      <h1>"Five Lines at Once"</h1>
-      <p>"Day {session.day}, against {session.rival.title}, who {session.rival.habit}"</p>
-      <button type="button" class="primary" on.click={@is_choosing = true}>"New game"</button>
-    </header>
+    <Masthead/>
     <main class="table-top">
       <div class="street">
+        if session.lesson is some(lesson) { <LessonPanel lesson={lesson}/> }
         for at, part in session.history.now.parts key at {
           <LineRow at={at} part={part} on.visit={@inspected = at}/>
         }
@@ -29,11 +28,39 @@ view Page() {
           <ReviewPanel/>
         } else {
           <CoachPanel/>
-          <CloseUp position={session.history.now} at={@inspected} on.select={@inspected = value}/>
+          <CloseUp
+            position={session.history.now}
+            chosen={@inspected}
+            on.select={@inspected = value}
+          />
         }
       </div>
     </main>
-    if @is_choosing { <NewGame on.close={@is_choosing = false}/> }
     <tooltips.Tooltips/>
   </div>
+}
+
+view Masthead() {
+  var is_choosing = false
+  live next_lesson =
+    Lesson.all.first_where(lesson => not session.passed.has(lesson)) else :biggest_fight
+
+  <header class="masthead">
+    <h1>"Five Lines at Once"</h1>
+    occasion = if session.lesson is none { "Day {session.day}" } else { "A lesson" }
+    <p>"{occasion}, against {session.rival.title}, who {session.rival.habit}"</p>
+    <div class="controls">
+      if session.lesson is none {
+        <button type="button" on.click={session.start_lesson(@next_lesson)}>
+          <Icon name={icons.graduation_cap}/>"Lessons"
+        </button>
+      } else {
+        <button type="button" on.click={session.resume_day()}>"Back to day {session.day}"</button>
+      }
+      <button type="button" on.click={@is_choosing = true}>
+        <Icon name={icons.sunrise}/>"New game"
+      </button>
+    </div>
+  </header>
+  if @is_choosing { <NewGame on.close={@is_choosing = false}/> }
 }

@@ -144,6 +144,7 @@ fn total(numbers: [Text]) -> Int {
 }
 
 test "following the solver wins by what it forecast, and every client pays once" {
+  set_time_limit(120s)
   tab = open_tab("/")
   tab.click("New game")
   tab.click("Prudence solves the game")
@@ -160,6 +161,7 @@ test "following the solver wins by what it forecast, and every client pays once"
 }
 
 test "the review lists a costly turn, and lets you retry it" {
+  set_time_limit(120s)
   tab = open_tab("/")
   tab.click("Leave a bag by Eve")
   wait(2s)

@@ -3,7 +3,15 @@ import ./coach { Advice, estimate, work_out }
 import ./game { Game, Turn }
 import ./session
 
-pub var wants_advice = true
+// Advice would give a lesson away, so there it starts switched off.
+var wants_advice_on_days = true
+var wants_advice_in_lessons = false
+
+pub live wants_advice = if session.lesson is none {
+  @wants_advice_on_days
+} else {
+  @wants_advice_in_lessons
+}
 
 // Each request is kept with the game that it was made in, so it lapses as soon as anything changes.
 var asked_to_solve: Game? = none
@@ -19,7 +27,13 @@ pub live advice: Advice? = if not @wants_advice or not session.is_your_turn {
 
 pub live shown_turn: Turn? = if @asked_for_move == session.game { @advice?.turn() } else { none }
 
-pub fn set_wants_advice(is_wanted: Bool) { @wants_advice = is_wanted }
+pub fn set_wants_advice(is_wanted: Bool) {
+  if session.lesson is none {
+    @wants_advice_on_days = is_wanted
+  } else {
+    @wants_advice_in_lessons = is_wanted
+  }
+}
 
 pub fn solve() { @asked_to_solve = session.game }
 

@@ -5,8 +5,8 @@ import ../rivals { Rival }
 import ../session
 
 pub view NewGame(on.close) {
-  var day: Day? = if session.can_undo { day_after(session.day) } else { session.day }
-  var rival = session.rival
+  var day: Day? = if session.has_begun_day { day_after(session.day) } else { session.day }
+  var rival = session.days_rival
 
   fn start() {
     session.start_day(@day else return, @rival)

@@ -2,6 +2,7 @@
 import extra/data_table
 import widgets/dialog
 import ../coaching { verdict }
+import ../days { day_after }
 import ../heat { ticks_per_coin }
 import ../review { Outlook, outlooks, receipts }
 import ../session
@@ -16,10 +17,34 @@ pub view ReviewPanel() {
     <Slips/>
     <div class="controls">
       <button type="button" on.click={@shows_receipts = true}>"Receipts"</button>
-      <button type="button" class="primary" on.click={session.go_on()}>"Next day"</button>
+      <Onward/>
     </div>
   </section>
   if @shows_receipts { <Receipts on.close={@shows_receipts = false}/> }
+}
+
+view Onward() {
+  match session.lesson {
+    none => <button
+      class="primary"
+      on.click={session.start_day(day_after(session.day), session.rival)}
+    >
+      "Next day"
+    </button>
+    some(lesson) if not session.has_won => <button
+      class="primary"
+      on.click={session.start_lesson(lesson)}
+    >
+      "Try again"
+    </button>
+    some(lesson) if lesson.next() is some(next) => <button
+      class="primary"
+      on.click={session.start_lesson(next)}
+    >
+      "Next lesson"
+    </button>
+    else => <button class="primary" on.click={session.resume_day()}>"Play a full day"</button>
+  }
 }
 
 view Slips() {
