@@ -38,10 +38,10 @@ test "a small game is solved, and the forecast is your lead even on the rival's 
   expect advice.label() == "Solved" and advice.your_lead() == (-7 + 2) * ticks_per_coin
 }
 
-test "an estimate takes the most urgent fight, and gives up half of the next" {
-  lines = ["9R 2Y!", "6R 2Y!", "3Y"].map(text => line_of(:bakery, text))
-  expect estimated_lead(Position(Game(lines, :you))) == (7 - 2 + 3) * ticks_per_coin
-  expect estimated_lead(Position(Game(lines, :rival))) == (7 - 2 - 3) * ticks_per_coin
+test "an estimate takes the first fight, gives up the second, and counts half of the third" {
+  lines = ["9R 2Y!", "6R 2Y!", "3R 1Y!", "3Y"].map(text => line_of(:bakery, text))
+  expect estimated_lead(Position(Game(lines, :you))) == (7 - 4 + 1 + 3) * ticks_per_coin
+  expect estimated_lead(Position(Game(lines, :rival))) == (7 - 4 + 1 - 3) * ticks_per_coin
 }
 
 test "in settled lines the coach collects what's owed, and then waits" {

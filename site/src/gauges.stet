@@ -15,13 +15,13 @@ pub fn urgency_elsewhere(position: Position, skipped: Size) -> Size {
 }
 
 // Guesses how far ahead the mover will finish, in ticks. The most urgent line is played out against
-// the next most urgent, the others count at their fair values, and having the turn among those is
-// worth about half a move.
+// the second, and the others count at their fair values. Having the turn after that is worth about
+// half of the third.
 pub fn estimated_lead(position: Position) -> Int {
   side = position.game.mover
-  top = most_urgent_first(position.parts).first() else return 0
-  fee = urgency_elsewhere(position, top)
-  position.parts.sum(part => part.heat.lead(side, side, fee)) + fee / 2
+  urgencies = most_urgent_first(position.parts).map(at => position.parts[at].heat.urgency())
+  (second, third) = (urgencies.get(1) else 0, urgencies.get(2) else 0)
+  position.parts.sum(part => part.heat.lead(side, side, second)) + third / 2
 }
 
 // Every turn that the mover may take, with the most promising first.

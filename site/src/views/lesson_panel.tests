@@ -43,8 +43,9 @@ test "a lesson is passed by winning it, and not by finishing it" {
   expect tab.texts(css(".scores dd")) == ["11", "14"]
     and tab.texts(css(".review h2")) == ["Prudence wins by 3"]
 
-  // The lead was 3 until your turn, and then −3. An estimate of 5.5 makes the scale 6.
-  expect tab.attribute(css("polyline.exact"), "points") == "30,46 111,46 192,94 274,94"
+  // The lead was 3 until your turn, and then −3. With only two lines, the gauges agree.
+  expect tab.attribute(css("polyline.exact"), "points") == "30,22 111,22 192,118 274,118"
+  expect tab.attribute(css("polyline.estimated"), "points") == "30,22 111,22 192,118 274,118"
   expect tab.count(css(".passed")) == 0
   tab.click("Try again")
   wait(2s)
