@@ -6,10 +6,11 @@ test "the street shows five counters, and who is waiting at each" {
   tab = open_tab("/")
   expect tab.texts(css(".line h2"))
     == ["Bakery", "Post office", "Pharmacy", "Box office", "Station"]
-  expect tab.texts(css(".bakery .place")) == ["12", "8", "7", "6", "1"]
+  expect tab.texts(css(".bakery .place")) == ["13", "11", "10", "9", "8", "2"]
   expect tab.attribute(css(".bakery .scene"), "aria-label")
-    == "Ada, your client, tip 12. Ben, rival client, tip 8, 2 excuses. Cleo, stranger, tip 7. "
-      + "Dev, rival client, tip 6, 1 excuse. Eve, your client, tip 1, 1 excuse."
+    == "Ada, your client, tip 13. Ben, rival client, tip 11, 1 excuse. Cleo, rival client, tip 10. "
+      + "Dev, stranger, tip 9. Eve, your client, tip 8, 1 excuse. "
+      + "Finn, rival client, tip 2, 1 excuse."
 }
 
 test "a line offers just the moves that its rules allow" {
@@ -29,8 +30,8 @@ test "advancing pays both sides' clients once, even on a double click, and chang
   tab = open_tab("/")
   bakery = tab.attribute(css(".bakery .scene"), "aria-label")
   tab.double_click("Advance to serve Gia and Hal")
-  expect tab.texts(css(".scores dd")) == ["15", "9"]
-  expect tab.texts(css(".paid.you")) == ["15"] and tab.texts(css(".paid.rival")) == ["9"]
+  expect tab.texts(css(".scores dd")) == ["10", "15"]
+  expect tab.texts(css(".paid.you")) == ["10"] and tab.texts(css(".paid.rival")) == ["15"]
   expect tab.attribute(css(".bakery .scene"), "aria-label") == bakery
   expect tab.texts(css(".news"))
     == ["You advanced to serve Gia and Hal at the post office. Juno is thinking…"]
@@ -40,7 +41,7 @@ test "advancing pays both sides' clients once, even on a double click, and chang
 
 test "a swap is previewed, and then draws each person in the other's place" {
   tab = open_tab("/")
-  (eve, dev) = (css(".bakery .person.you:has(.excuse)"), css(".bakery .person.rival:has(.skin-3)"))
+  (eve, dev) = (css(".bakery .person.you:has(.excuse)"), css(".bakery .person.stranger"))
   eves_place = tab.attribute(eve, "style")
   tab.hover("Swap Eve with Dev")
   expect tab.count(css(".spotlight")) == 2
@@ -62,30 +63,30 @@ test "undo restores the start, whether or not the rival has answered" {
 test "each line quotes its own results and urgency" {
   tab = open_tab("/")
   expect tab.texts(css(".results dd"))
-    == ["−1", "−9", "+8", "+4", "0", "−5", "+8", "+6", "−2", "−6"]
-  expect tab.texts(css(".urgency")) == ["≈ 4", "≈ 4", "≈ 3.5", "≈ 4", "≈ 4"]
+    == ["−2", "−6", "−1", "−3", "0", "−5", "+3", "−3", "+18", "+10"]
+  expect tab.texts(css(".urgency")) == ["≈ 2", "≈ 7", "≈ 3.5", "≈ 5", "≈ 4.5"]
   expect tab.attribute(css(".pharmacy .needle"), "style") == "rotate: 63deg;"
 }
 
 test "a gauge previews a move, and then follows it" {
   tab = open_tab("/")
-  tab.hover("Swap Eve with Dev")
-  expect tab.texts(css(".bakery .urgency")) == ["4 → 5"]
-  tab.click("Swap Eve with Dev")
-  expect tab.texts(css(".urgency")) == ["≈ 5", "≈ 4", "≈ 3.5", "≈ 4", "≈ 4"]
-  expect tab.texts(css(".bakery .results dd")) == ["+1", "−1"]
+  tab.hover("Swap Raj with Otto")
+  expect tab.texts(css(".pharmacy .urgency")) == ["3.5 → 7.3"]
+  tab.click("Swap Raj with Otto")
+  expect tab.texts(css(".urgency")) == ["≈ 2", "≈ 7", "≈ 7.3", "≈ 5", "≈ 4.5"]
+  expect tab.texts(css(".pharmacy .results dd")) == ["+12", "0"]
 }
 
 test "advice is an estimate until it's solved, and again on the next turn" {
   tab = open_tab("/")
   expect tab.texts(css(".advice .certainty")) == ["Estimate"]
-  expect tab.texts(css(".bakery .flag")) == ["Estimate: play here"]
+  expect tab.texts(css(".post_office .flag")) == ["Estimate: play here"]
 
-  // The lines' fair values add up to 1.5, and the turn is worth half of an urgency of 4.
-  expect tab.has_text(css(".advice"), "You should finish about 3.5 ahead.")
+  // That's −1 at the post office, 7 for the others' fair values, and half of the third urgency.
+  expect tab.has_text(css(".advice"), "You should finish about 8.3 ahead.")
   tab.click("Solve it exactly")
   expect tab.texts(css(".advice .certainty")) == ["Solved"]
-  expect tab.has_text(css(".advice"), "If you both play perfectly, you finish 4 ahead.")
+  expect tab.has_text(css(".advice"), "If you both play perfectly, you finish 8 ahead.")
   tab.click("Show the move")
   tab.click(css(".suggested"))
   expect tab.texts(css(".mark p")) == ["Nothing was better."]
@@ -113,7 +114,7 @@ test "the close-up draws the chosen line's walls, which meet at its urgency" {
   second = tab.attribute(css(".close-up .wall.rival"), "points") else ""
   expect first.starts_with("30.0,24.0 ") and first.ends_with(" 115.4,54.0")
   expect second.starts_with("30.0,84.0 ") and second.ends_with(" 115.4,54.0")
-  expect tab.attribute(css(".elsewhere"), "d") == "M127.6 20 V104"
+  expect tab.attribute(css(".elsewhere"), "d") == "M200.8 20 V104"
 }
 
 test "the close-up follows the pointer, and leaves its own line out of what's elsewhere" {
@@ -121,7 +122,7 @@ test "the close-up follows the pointer, and leaves its own line out of what's el
   tab.hover("Swap Raj with Otto")
   tab.click("Swap Raj with Otto")
   expect tab.texts(css(".close-up h2")) == ["Pharmacy"]
-  expect tab.texts(css(".now")) == ["(now about 4)"]
+  expect tab.texts(css(".now")) == ["(now about 7)"]
     and tab.has_text(css(".close-up p"), "about 7.3,")
 }
 
@@ -151,10 +152,10 @@ test "following the solver wins by what it forecast, and every client pays once"
   tab.click("Start")
   clients = tab.texts(css(".person:not(.stranger) .name"))
   follow_the_solver(tab)
-  expect tab.texts(css(".review h2")) == ["You win by 4"]
+  expect tab.texts(css(".review h2")) == ["You win by 8"]
     and tab.has_text(css(".review"), "You played perfectly.")
   (yours, rivals) = (total(tab.texts(css(".paid.you"))), total(tab.texts(css(".paid.rival"))))
-  expect tab.texts(css(".scores dd")) == ["{yours}", "{rivals}"] and yours - rivals == 4
+  expect tab.texts(css(".scores dd")) == ["{yours}", "{rivals}"] and yours - rivals == 8
   tab.click("Receipts")
   expect tab.texts(css("tbody td:nth-child(1)")).sorted() == clients.sorted()
   expect total(tab.texts(css("tbody td:nth-child(4)"))) == yours + rivals

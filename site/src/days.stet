@@ -2,30 +2,45 @@
 import random
 import ./counter { Counter }
 import ./game { Game }
+import ./heat { ticks_per_coin }
 import ./line { Line, Person }
 import ./notation { line_of }
-import ./openings { openings_at }
+import ./openings { Pace, openings_at }
 import ./solved { solve }
 
 pub type Day = Int where it >= 1, "Days are numbered from 1."
 
 pub fn day_after(day: Day) -> Day { day.checked_add(1) else 1 }
 
+// The lines' fair values never add up to more than this in your favor, or to anything against you.
+const max_head_start = 5 * ticks_per_coin
+
 pub fn deal(day: Day) -> Game {
   var generator = random.new(day)
+  loop {
+    var lines = draw_lines(edit generator)
+    means = lines.map(line => solve(line).heat.mean)
+    exchanges = fairest_exchanges(means)
+    if total_mean(means, exchanges) > max_head_start { continue }
+    for at in 0..lines.size {
+      if has_bit(exchanges, at) { lines[at] = with_sides_exchanged(lines[at]) }
+    }
+
+    return Game(lines, :you)
+  }
+}
+
+// A mix of paces keeps the gauges from all reading alike.
+fn draw_lines(edit generator: random.Rng) -> List<Line> {
+  var paces: List<Pace> = [:calm, :busy, :busy, :fierce, Pace.all[generator.below(Pace.all.size)]]
+  generator.shuffle(edit paces)
   var lines = List<Line>()
-  for counter in Counter.all {
-    openings = openings_at(counter)
+  for at, counter in Counter.all {
+    openings = openings_at(counter, paces[at])
     lines.push(line_of(counter, openings[generator.below(openings.size)]))
   }
 
-  means = lines.map(line => solve(line).heat.mean)
-  exchanges = fairest_exchanges(means)
-  for at in 0..lines.size {
-    if has_bit(exchanges, at) { lines[at] = with_sides_exchanged(lines[at]) }
-  }
-
-  Game(lines, :you)
+  lines
 }
 
 // Has a bit set for each line whose sides should be exchanged, so that the lines' fair values come

@@ -29,7 +29,7 @@ test "a reload keeps the game, even while the rival is thinking, and keeps an un
   tab = open_tab("/")
   tab.click("Advance to serve Ada")
   tab.reload()
-  expect tab.texts(css(".scores dd")) == ["12", "0"]
+  expect tab.texts(css(".scores dd")) == ["13", "0"]
   wait(2s)
   expect tab.is_visible("Your turn.")
   answered = tab.texts(css("main"))
@@ -47,7 +47,7 @@ test "two tabs share one game, and the rival answers each turn once" {
   second.click("Advance to serve Gia and Hal")
   wait(3s)
   expect first.texts(css(".scene")) == second.texts(css(".scene"))
-  expect first.texts(css(".scores dd")) == ["27", "9"] and first.is_visible("Your turn.")
+  expect first.texts(css(".scores dd")) == ["23", "15"] and first.is_visible("Your turn.")
 }
 
 test "a damaged save gives a fresh game" {

@@ -70,6 +70,7 @@ test "the day's game is still there after a lesson" {
   expect tab.texts(css(".close-up h2")) == ["Bakery"]
   tab.click("Swap Ben with Ada")
   tab.click("Back to day 1")
+  expect tab.texts(css(".scores dd")) == ["10", "15"]
   wait(2s)
-  expect tab.texts(css(".scores dd")) == ["15", "9"] and tab.is_visible("Juno moved here")
+  expect tab.is_visible("Juno moved here")
 }
