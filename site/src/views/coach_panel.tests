@@ -1,0 +1,30 @@
+import test_tabs { css, open_tab, wait }
+
+with test_tabs
+
+test "advice is an estimate until it's solved, and again on the next turn" {
+  tab = open_tab("/")
+  expect tab.texts(css(".advice .certainty")) == ["Estimate"]
+  expect tab.texts(css(".post_office .flag")) == ["Estimate: play here"]
+
+  // That's −1 at the post office, 7 for the others' fair values, and half of the third urgency.
+  expect tab.has_text(css(".advice"), "You should finish about 8.3 ahead.")
+  tab.click("Solve it exactly")
+  expect tab.texts(css(".advice .certainty")) == ["Solved"]
+  expect tab.has_text(css(".advice"), "If you both play perfectly, you finish 8 ahead.")
+  tab.click("Show the move")
+  tab.click(css(".suggested"))
+  expect tab.texts(css(".mark p")) == ["Nothing was better."]
+  wait(2s)
+  expect tab.texts(css(".advice .certainty")) == ["Estimate"] and tab.count(css(".suggested")) == 0
+}
+
+test "with advice off, nothing points to a line, but turns are still marked" {
+  tab = open_tab("/")
+  tab.click("Show the move")
+  expect tab.count(css(".advised, .suggested, .advice h3")) == 3
+  tab.click("Advice")
+  expect tab.count(css(".advised, .suggested, .advice h3")) == 0
+  tab.click("Wait")
+  expect tab.has_text(css(".mark"), "It cost you")
+}

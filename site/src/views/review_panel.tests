@@ -1,0 +1,50 @@
+import test_tabs { BrowserTab, css, open_tab, wait }
+
+with test_tabs
+
+fn follow_the_solver(tab: BrowserTab) {
+  while tab.count(css(".review")) == 0 {
+    tab.click("Solve it exactly")
+    if tab.is_visible("Show the move") {
+      tab.click("Show the move")
+      tab.click(css(".suggested"))
+    } else {
+      tab.click(if tab.is_visible("Wait and close") { "Wait and close" } else { "Wait" })
+    }
+
+    wait(2s)
+  }
+}
+
+fn total(numbers: [Text]) -> Int {
+  numbers.sum(number => number.to_int() else panic("not a number"))
+}
+
+test "following the solver wins by what it forecast, and every client pays once" {
+  set_time_limit(120s)
+  tab = open_tab("/")
+  tab.click("New game")
+  tab.click("Prudence solves the game")
+  tab.click("Start")
+  clients = tab.texts(css(".person:not(.stranger) .name"))
+  follow_the_solver(tab)
+  expect tab.texts(css(".review h2")) == ["You win by 8"]
+    and tab.has_text(css(".review"), "You played perfectly.")
+  (yours, rivals) = (total(tab.texts(css(".paid.you"))), total(tab.texts(css(".paid.rival"))))
+  expect tab.texts(css(".scores dd")) == ["{yours}", "{rivals}"] and yours - rivals == 8
+  tab.click("Receipts")
+  expect tab.texts(css("tbody td:nth-child(1)")).sorted() == clients.sorted()
+  expect total(tab.texts(css("tbody td:nth-child(4)"))) == yours + rivals
+}
+
+test "the review lists a costly turn, and lets you retry it" {
+  set_time_limit(120s)
+  tab = open_tab("/")
+  tab.click("Leave a bag by Eve")
+  wait(2s)
+  follow_the_solver(tab)
+  expect tab.count(css(".slip")) == 1
+    and tab.has_text(css(".slip"), "You left a bag by Eve at the bakery.")
+  tab.click("Retry turn 1")
+  expect tab.texts(css(".scores dd")) == ["0", "0"] and tab.is_visible("Leave a bag by Eve")
+}
