@@ -58,3 +58,12 @@ test "undo restores the start, whether or not the rival has answered" {
   wait(3s)
   expect tab.texts(css("main")) == start and tab.is_disabled("Undo")
 }
+
+test "a line that has closed shows its final order and its takings, and offers no moves" {
+  tab = open_tab("/")
+  tab.click("Lessons")
+  tab.click("Swap Ben with Ada")
+  expect tab.texts(css(".all-served")) == ["All served: 9 for you, 2 for your rival."]
+  expect tab.texts(css(".bakery .place.you")) == ["9"] and tab.count(css(".leaving")) == 2
+  expect tab.texts(css(".bakery .results dd")) == ["+7"] and tab.count(css(".bakery .move")) == 0
+}

@@ -4,6 +4,8 @@
 .arm { fill: none; stroke: #0003; stroke-width: 4; stroke-linecap: round }
 .eye, .hat { fill: var(--ink) }
 .hair { fill: #7d7368 }
+.leaving { scale: -1 1 }
+.parcel { fill: #f0d9ac; stroke: #8a6636 }
 .skin-0 { fill: #f2c9a4 }
 .skin-1 { fill: #b57b52 }
 .skin-2 { fill: #e3ab7e }

@@ -9,8 +9,8 @@ pub table side_class(side: Side?) -> Literal {
 }
 
 // Your clients wear caps and the rival's wear top hats, so that color isn't the only difference.
-pub view Figure(person: Person, skin: Int) {
-  <g class="figure">
+pub view Figure(person: Person, skin: Int, is_leaving: Bool) {
+  <g class.leaving={is_leaving}>
     <ellipse class="shadow" rx="13" ry="2.5"/>
     <path class="legs" d="M-4 -12 V-1.5 H-7 M4 -12 V-1.5 H1"/>
     <path class="coat" d="M-12 -10 L-10 -28 Q-9 -36 0 -36 Q9 -36 10 -28 L12 -10 Z"/>
@@ -28,12 +28,19 @@ pub view Figure(person: Person, skin: Int) {
       }
       none => <path class="hair" d="M-9 -48 Q-4 -57 5 -53 Q13 -48 8 -39 Q3 -42 2 -48 Z"/>
     }
-    for count in 0..Int(person.excuses) {
-      <g class="excuse" transform="translate(21 {count * 16 - 60})">
-        <path d="M-4 -6 H4 Q8 -6 8 -2 V2 Q8 6 4 6 H-3 L-9 9 L-8 3 V-2 Q-8 -6 -4 -6 Z"/>
-        <text y="3.6">"!"</text>
-      </g>
+    if is_leaving {
+      <rect class="parcel" x="-17" y="-26" width="15" height="12" rx="1.5"/>
+      <path class="parcel" d="M-9.5 -26 v12 M-17 -20 h15"/>
+    } else {
+      for count in 0..Int(person.excuses) { <Excuse height={60 - count * 16}/> }
     }
+  </g>
+}
+
+view Excuse(height: Int) {
+  <g class="excuse" transform="translate(21 {-height})">
+    <path d="M-4 -6 H4 Q8 -6 8 -2 V2 Q8 6 4 6 H-3 L-9 9 L-8 3 V-2 Q-8 -6 -4 -6 Z"/>
+    <text y="3.6">"!"</text>
   </g>
 }
 

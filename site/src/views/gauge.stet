@@ -56,8 +56,12 @@ pub view Gauge(part: Frozen<Solved>, preview: Move?) {
     </div>
     <div data-tip="Your final lead in this line, if it's played perfectly and by itself">
       <dl class="results">
-        <div><dt>"Go 1st"</dt><Lead lead={part.moving_first(:you)}/></div>
-        <div><dt>"Go 2nd"</dt><Lead lead={part.moving_second(:you)}/></div>
+        if part.line.is_closed() {
+          <div><dt>"Final"</dt><Lead lead={part.line.lead(:you)}/></div>
+        } else {
+          <div><dt>"Go 1st"</dt><Lead lead={part.moving_first(:you)}/></div>
+          <div><dt>"Go 2nd"</dt><Lead lead={part.moving_second(:you)}/></div>
+        }
       </dl>
       <small>"exact lead"</small>
     </div>

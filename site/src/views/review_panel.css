@@ -2,3 +2,4 @@
 .review h2 { font-size: 1.6rem }
 .exact { fill: none; stroke: var(--ink); stroke-width: 2.5; stroke-linejoin: round }
 .slip { padding: .4rem .6rem; border-radius: 8px; background: #fbeadc; font-size: .82rem }
+.receipts :global(:is(tr, td)) { height: auto; padding-block: .15rem }

@@ -110,6 +110,8 @@ view LeadChart(moments: List<Outlook>) {
 }
 
 view Receipts(on.close) {
+  // One page holds every client of the day.
+  var query = data_table.Query { page_size: 50 }
   live columns = [
     data_table.column("client", "Client"),
     data_table.column("counter", "Counter"),
@@ -117,11 +119,12 @@ view Receipts(on.close) {
     data_table.column("tip", "Tip", numeric: true),
   ]
   live rows = receipts(session.game, session.rival.title)
-  live table = data_table.table(@rows, receipt => receipt.client, @columns, is_paged: false)
+  live table =
+    data_table.table(@rows, receipt => receipt.client, @columns, @query, on.query: @query = value)
 
-  <dialog.Dialog aria-label="Receipts" on.close={on.close()}>
+  <dialog.Dialog class="receipts" aria-label="Receipts" on.close={on.close()}>
     <h2>"Receipts"</h2>
-    <data_table.Table table={@table} label="Tips paid" cards={false} style.max-height="60vh"/>
+    <data_table.Table table={@table} label="Tips paid" cards={false}/>
     <footer><button type="button" on.click={on.close()}>"Close"</button></footer>
   </dialog.Dialog>
 }

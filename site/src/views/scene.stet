@@ -13,14 +13,24 @@ const scene_width = shop_width + max_people * place_width
 const ground = 78
 const door_x = 104
 
-// Whoever has been served has gone in at the door.
+// People go in as they're served. When the line closes, they all come out in their final order.
+fn count_inside(line: Line) -> Size {
+  if line.is_closed() { 0 } else { line.served }
+}
+
 fn place_x(line: Line, place: Int) -> Int {
-  if place < line.served { return door_x }
-  shop_width + (place - line.served) * place_width + place_width / 2
+  if place < count_inside(line) { return door_x }
+  shop_width + (place - count_inside(line)) * place_width + place_width / 2
 }
 
 pub view Scene(line: Line, preview: Move?) {
-  <svg class="scene" viewBox="0 0 {scene_width} 104" role="img" aria-label={describe(line)}>
+  <svg
+    class="scene"
+    class.closed={line.is_closed()}
+    viewBox="0 0 {scene_width} 104"
+    role="img"
+    aria-label={describe(line)}
+  >
     <rect class="pavement" y={ground} width={scene_width} height="27"/>
     <Shop line={line}/>
     if preview is some(move) and line.after(:you, move) is not none {
@@ -28,8 +38,8 @@ pub view Scene(line: Line, preview: Move?) {
     }
     for place, tip in line.tips key place {
       <g
-        class="place moving"
-        class.served={place < line.served}
+        class="place moving {side_class(line.people[place].side)}"
+        class.inside={place < count_inside(line)}
         style.translate="{place_x(line, place) - 17}px {ground + 14}px"
       >
         <Coin tip={tip}/>
@@ -45,9 +55,6 @@ pub view Scene(line: Line, preview: Move?) {
       <g class="bag moving {side.name}" style.translate="{place_x(line, place) - 23}px {ground}px">
         <Suitcase/>
       </g>
-    }
-    if line.is_closed() {
-      <text class="all-served" x={(shop_width + scene_width) / 2} y="48">{describe(line)}</text>
     }
   </svg>
 }
@@ -83,17 +90,21 @@ view Queuer(line: Line, place: Size) {
 
   <g
     class="person moving {side_class(person.side)}"
-    class.served={place < line.served}
+    class.inside={place < count_inside(line)}
     style.translate="{place_x(line, place)}px {ground}px"
   >
-    <Figure person={person} skin={(person.ticket + Int(line.counter)) % 4}/>
+    <Figure
+      person={person}
+      skin={(person.ticket + Int(line.counter)) % 4}
+      is_leaving={line.is_closed()}
+    />
     <text class="name" x="-4" y="18">{name_of(line.counter, person)}</text>
   </g>
 }
 
 // The shop's window shows the tips that have been paid, in the color of whoever got each.
 view Shop(line: Line) {
-  <g class="shop" class.closed={line.is_closed()}>
+  <g class="shop">
     <rect class="wall" x="6" y="6" width="118" height="72"/>
     <rect class="window" x="12" y="26" width="72" height="47" rx="2"/>
     <rect class="door" x="90" y="30" width="28" height="48" rx="2"/>
@@ -130,7 +141,7 @@ pub fn emblem_of(counter: Counter) -> icons.Drawing {
 }
 
 // Says in words what the scene shows.
-fn describe(line: Line) -> Text {
+pub fn describe(line: Line) -> Text {
   if line.is_closed() {
     return "All served: {line.earned(:you)} for you, {line.earned(:rival)} for your rival."
   }

@@ -8,6 +8,8 @@
 
 .board { position: relative; display: flex; flex-direction: column; justify-content: end; min-width: 0; background: linear-gradient(#e6f0f2, var(--paper) 70%) }
 
+.all-served { margin: 0; background: var(--pavement); font: italic 1rem/2.05rem var(--font-heading); text-align: center }
+
 .sign { padding: .4rem .5rem .4rem .7rem }
 .sign header { display: flex; align-items: center; gap: .2rem }
 .sign h2 { margin: 0 auto 0 0; font: 700 1.15rem/1.25 var(--font-heading); color: var(--shop) }

@@ -9,7 +9,7 @@ import ../solved { Solved }
 import ./figures { Suitcase }
 import ./gauge { Gauge }
 import ./moves { Moves }
-import ./scene { Scene }
+import ./scene { Scene, describe }
 
 pub view LineRow(at: Size, part: Frozen<Solved>, on.visit) {
   var pointed: Move? = none
@@ -34,15 +34,23 @@ pub view LineRow(at: Size, part: Frozen<Solved>, on.visit) {
     <div class="board">
       <Flags at={at}/>
       <Scene line={line} preview={@preview}/>
-      <Moves
-        line={line}
-        suggested={
-          if hints.shown_turn is some(:act(advised, move)) and advised == at { move } else { none }
-        }
-        is_enabled={session.is_your_turn}
-        on.play={session.play(:act(at, value))}
-        on.point={@pointed = value}
-      />
+      if line.is_closed() {
+        <p class="all-served">{describe(line)}</p>
+      } else {
+        <Moves
+          line={line}
+          suggested={
+            if hints.shown_turn is some(:act(advised, move)) and advised == at {
+              move
+            } else {
+              none
+            }
+          }
+          is_enabled={session.is_your_turn}
+          on.play={session.play(:act(at, value))}
+          on.point={@pointed = value}
+        />
+      }
     </div>
     <Gauge part={part} preview={@preview}/>
   </section>
