@@ -1,9 +1,12 @@
 import icons { Icon }
+import widgets/shortcuts
 import widgets/tooltips
+import ./commands { all_commands, run }
 import ./lessons { Lesson }
 import ./session
 import ./views/close_up { CloseUp }
 import ./views/coach_panel { CoachPanel }
+import ./views/help { Help }
 import ./views/lesson_panel { LessonPanel }
 import ./views/new_game { NewGame }
 import ./views/review_panel { ReviewPanel }
@@ -12,8 +15,12 @@ import ./views/street { LineRow }
 
 view Page() {
   var inspected: Size = 0
+  var listener = shortcuts.Listener()
 
-  <div class="page light">
+  <div
+    class="page light"
+    on.keydown={if @listener.press(event, all_commands) is some(chosen) { run(chosen) }}
+  >
     <Masthead/>
     <main class="table-top">
       <div class="street">
@@ -42,6 +49,7 @@ view Page() {
 
 view Masthead() {
   var is_choosing = false
+  var shows_help = false
   live next_lesson =
     Lesson.all.first_where(lesson => not session.passed.has(lesson)) else :biggest_fight
 
@@ -50,6 +58,9 @@ view Masthead() {
     occasion = if session.lesson is none { "Day {session.day}" } else { "A lesson" }
     <p>"{occasion}, against {session.rival.title}, who {session.rival.habit}"</p>
     <div class="controls">
+      <button type="button" on.click={@shows_help = true}>
+        <Icon name={icons.book_open}/>"How to play"
+      </button>
       if session.lesson is none {
         <button type="button" on.click={session.start_lesson(@next_lesson)}>
           <Icon name={icons.graduation_cap}/>"Lessons"
@@ -62,5 +73,6 @@ view Masthead() {
       </button>
     </div>
   </header>
+  if @shows_help { <Help on.close={@shows_help = false}/> }
   if @is_choosing { <NewGame on.close={@is_choosing = false}/> }
 }

@@ -67,3 +67,26 @@ test "a line that has closed shows its final order and its takings, and offers n
   expect tab.texts(css(".bakery .place.you")) == ["9"] and tab.count(css(".leaving")) == 2
   expect tab.texts(css(".bakery .results dd")) == ["+7"] and tab.count(css(".bakery .move")) == 0
 }
+
+test "the keys do what the help says, and do nothing while it's open" {
+  tab = open_tab("/")
+  tab.click("How to play")
+  tab.press("w")
+  tab.click("Got it")
+  expect tab.is_disabled("Undo")
+  tab.press("s")
+  tab.press("m")
+  expect tab.texts(css(".advice .certainty")) == ["Solved"] and tab.count(css(".suggested")) == 1
+  tab.press("w")
+  tab.press("w")
+  expect tab.texts(css(".news")) == ["You waited. Juno is thinking…"]
+  tab.press("u")
+  expect tab.is_disabled("Undo")
+}
+
+test "the page survives random use" {
+  set_time_limit(120s)
+  tab = open_tab("/")
+  tab.run_random_steps(80)
+  expect tab.count(css(".scores dd")) == 2
+}
