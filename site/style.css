@@ -48,9 +48,12 @@ h2, h3 { font-family: var(--font-heading) }
 }
 
 .panel :is(p, h2, h3) { margin: 0 }
-.controls { display: flex; gap: .4rem }
-.controls button { flex: 1 }
 .panel h2 { font-size: 1.15rem; line-height: 1.25 }
+
+.controls { display: flex; gap: .4rem }
+.controls button { flex: auto; white-space: nowrap }
+.controls button:not(.primary) { border: 1px solid #d3c5ab; background: white }
+.controls button:not(.primary, :disabled, [aria-disabled="true"]):hover { background: #fff6d8 }
 
 @keyframes appear { from { opacity: 0 } }
 
@@ -68,3 +71,21 @@ h2, h3 { font-family: var(--font-heading) }
 .chart .before { text-anchor: end }
 .chart .axis { fill: none; stroke: #c9bca5 }
 .chart .estimated { fill: none; stroke: var(--hot); stroke-width: 1.5; stroke-dasharray: 4 3 }
+
+/* In one column the score stays in view, and the coach comes before the lines that it talks about. */
+@media (max-width: 74rem) {
+  html { scroll-padding-top: 8rem }
+  .page { max-width: 62rem; padding-inline: .5rem }
+  .table-top { display: flex; flex-direction: column; align-items: stretch }
+  .street, .sidebar { display: contents }
+  .scoreboard { position: sticky; top: 0; z-index: 1; order: -3; grid-template-columns: 1fr auto; box-shadow: 0 2px 8px #0002 }
+  .scoreboard .news { grid-area: 2 / 1 / 3 / 3 }
+  .lesson { order: -2 }
+  .coach, .review { order: -1 }
+}
+
+@media (max-width: 30rem) {
+  .masthead .controls { width: 100% }
+  .controls button { padding-inline: .5rem }
+  .controls svg { display: none }
+}

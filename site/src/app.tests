@@ -90,3 +90,15 @@ test "the page survives random use" {
   tab.run_random_steps(80)
   expect tab.count(css(".scores dd")) == 2
 }
+
+test "the page fits a phone, even with the longest name" {
+  tab = open_tab("/")
+  tab.resize(360, 740)
+  expect not tab.overflows_horizontally(css("html"))
+  tab.click("Lessons")
+  tab.click("Lesson 2")
+  wait(2s)
+  tab.click("Advance to serve Gia and Hal")
+  expect not tab.overflows_horizontally(css("html"))
+    and not tab.overflows_horizontally(css(".scoreboard"))
+}

@@ -32,7 +32,7 @@ pub fn explain(position: Position, reason: Reason, rival: Str) -> Remark {
       detail: "Every line is settled, but that one needs a move to bring in what it's worth.",
     }
     :waits => Remark {
-      headline: if position.game.other_waited { "Wait, and close the counters" } else { "Wait" },
+      headline: if position.game.other_waited { "End the day" } else { "Wait" },
       detail: "There's nothing to gain by moving.",
     }
   }

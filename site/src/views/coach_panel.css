@@ -6,6 +6,8 @@ h3 { font-size: 1rem; line-height: 1.25 }
 
 /* This keeps the panels below from jumping while the rival thinks. */
 .roomy { min-height: 8.8rem }
+@media (width <= 40rem) { .roomy { min-height: 7.8rem } }
+@media (40rem < width <= 74rem) { .roomy { min-height: 6.4rem } }
 
 .mark { padding: .4rem .6rem; border-radius: 8px; background: #e5f2ee }
 .mark.costly { background: #fbeadc }

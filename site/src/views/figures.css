@@ -21,3 +21,4 @@ text { text-anchor: middle; font-weight: 700; fill: var(--ink) }
 
 .coin circle { fill: var(--coin-face, #f6cd5b); stroke: #0004 }
 .coin text { fill: var(--coin-ink, var(--ink)); font-size: 11.5px }
+@media (max-width: 30rem) { .coin text { font-size: 13px } }

@@ -9,7 +9,7 @@ fn follow_the_solver(tab: BrowserTab) {
       tab.click("Show the move")
       tab.click(css(".suggested"))
     } else {
-      tab.click(if tab.is_visible("Wait and close") { "Wait and close" } else { "Wait" })
+      tab.click(if tab.is_visible("End day") { "End day" } else { "Wait" })
     }
 
     wait(2s)

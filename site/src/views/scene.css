@@ -21,3 +21,8 @@
 
 .spotlight { fill: #ffd95e66 }
 .arrow { fill: none; stroke: var(--you); stroke-width: 2; stroke-linecap: round; stroke-linejoin: round }
+
+@media (max-width: 30rem) {
+  .place { scale: 1.2 }
+  .name { font-size: 15px }
+}

@@ -1,11 +1,11 @@
-.scores { display: grid; grid-template-columns: 1fr 1fr; gap: .4rem; margin: 0 }
+.scores { display: grid; grid-template-columns: 1fr 1fr; align-items: center; gap: .4rem; margin: 0 }
 
 .scores div {
   display: flex;
   align-items: center;
   justify-content: space-between;
   gap: .4rem;
-  padding: .15rem .7rem;
+  padding: .15rem .55rem;
   border-radius: 8px;
   background: var(--side);
 }

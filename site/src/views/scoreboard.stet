@@ -21,7 +21,7 @@ pub view Scoreboard() {
     <div class="controls">
       <button type="button" aria-disabled={not session.is_your_turn} on.click={session.play(:wait)}>
         <Icon name={icons.hourglass}/>
-        if session.is_your_turn and game.other_waited { "Wait and close" } else { "Wait" }
+        if session.is_your_turn and game.other_waited { "End day" } else { "Wait" }
       </button>
       <button type="button" disabled={not session.can_undo} on.click={session.undo()}>
         <Icon name={icons.undo_2}/>"Undo"

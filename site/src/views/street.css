@@ -1,4 +1,5 @@
 .line {
+  position: relative;
   display: grid;
   grid-template-columns: minmax(13rem, 2fr) 5.2fr 12rem;
   background: var(--paper);
@@ -6,7 +7,7 @@
   border-radius: 10px;
 }
 
-.board { position: relative; display: flex; flex-direction: column; justify-content: end; min-width: 0; background: linear-gradient(#e6f0f2, var(--paper) 70%) }
+.board { display: flex; flex-direction: column; justify-content: end; min-width: 0; background: linear-gradient(#e6f0f2, var(--paper) 70%) }
 
 .all-served { margin: 0; background: var(--pavement); font: italic 1rem/2.05rem var(--font-heading); text-align: center }
 
@@ -31,4 +32,10 @@
   font-weight: 700;
   line-height: 1.5;
   animation: appear .4s;
+}
+
+@media (max-width: 52rem) {
+  .line { grid-template-columns: minmax(0, 1fr) 11.4rem }
+  .board { grid-area: 2 / 1 / 3 / 3; border-radius: 0 0 9px 9px; overflow: hidden }
+  .sign { padding-right: 0 }
 }
