@@ -40,15 +40,20 @@ pub view CloseUp(position: Position, chosen: Size, on.select: Size) {
     </header>
     <tabs.Panel id="close-up">
       <Thermograph heat={part.heat} elsewhere={urgency_elsewhere(position, at)}/>
-      <p class="muted">
-        if part.is_settled() {
-          "This line ends the same way whoever goes first, so spend your turn elsewhere."
-        } else {
-          "Moving here means giving up a move elsewhere. Once that's worth about {coins(part.heat.urgency())}, going first stops paying."
-        }
-      </p>
+      <p class="muted">{caption(part.heat)}</p>
     </tabs.Panel>
   </section>
+}
+
+fn caption(heat: Heat) -> Text {
+  if heat.urgency() == 0 {
+    return "Played well, this line ends the same way whoever goes first."
+  }
+
+  reading = "Going first here pays until a move elsewhere is worth about {coins(heat.urgency())}."
+  is_flat = Side.all.any(starter => heat.lead(:you, starter, 0) == heat.lead(:you, starter, 1))
+  if not is_flat { return reading }
+  "{reading} A flat start means that the move forces an answer, and so costs no turn."
 }
 
 view Thermograph(heat: Heat, elsewhere: Size) {
@@ -71,9 +76,9 @@ view Thermograph(heat: Heat, elsewhere: Size) {
     </text>
     <path class="estimated elsewhere" d="M{fee_x(elsewhere, widest)} {top - 4.0} V{axis}"/>
     <path class="mast" d="M{tip_x} {tip_y} H{right}"/>
-    <text class="before" x={left - 4.0} y={lead_y(heat, first) + 3.0}>{signed_coins(first)}</text>
+    <text class="before" x={left - 6.0} y={lead_y(heat, first) + 3.0}>{signed_coins(first)}</text>
     if first != second {
-      <text class="before" x={left - 4.0} y={bottom + 3.0}>{signed_coins(second)}</text>
+      <text class="before" x={left - 6.0} y={bottom + 3.0}>{signed_coins(second)}</text>
       for starter in Side.all {
         <polyline class="wall {starter.name}" points={wall_points(heat, starter, widest)}/>
       }

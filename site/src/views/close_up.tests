@@ -21,5 +21,14 @@ test "the close-up follows the pointer, and leaves its own line out of what's el
   tab.click("Swap Raj with Otto")
   expect tab.texts(css(".close-up h2")) == ["Pharmacy"]
   expect tab.texts(css(".now")) == ["(now about 7)"]
-    and tab.has_text(css(".close-up p"), "about 7.3,")
+    and tab.has_text(css(".close-up p"), "about 7.3.")
+}
+
+test "the close-up points out a forcing move, and only where there is one" {
+  tab = open_tab("/")
+  tab.click("Lessons")
+  tab.click("Lesson 5")
+  expect tab.has_text(css(".close-up p"), "forces an answer")
+  tab.click("Post office close-up")
+  expect not tab.has_text(css(".close-up p"), "forces an answer")
 }

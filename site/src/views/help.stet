@@ -44,7 +44,8 @@ pub view Help(on.close) {
         <b>"Urgency"</b>" estimates what it's worth to move there first, counting the follow-ups."
       </li>
       <li>
-        "Answer a threat if its gauge is the highest. If another is higher, "<b>"ignore it."</b>
+        "As a rule of thumb, answer a threat if its gauge is the highest. If another is higher, "
+        <b>"ignore it."</b>
       </li>
     </ul>
     <h3>"Keys"</h3>
