@@ -44,6 +44,10 @@ pub fn Game.after(self, turn: Turn) -> Game? {
     if @other_waited { next.is_over() } else { next.lines == @lines }
   }
 
+  // Every legal turn is accepted and brings the end nearer, so everyone does get served.
+  claim if not @is_over() { (result is not none) == @is_legal(turn) }
+  claim if result is some(next) { 0 <= next.turns_left() < @turns_left() }
+
   if @is_over() { return none }
   var lines = @lines
   match turn {
@@ -55,6 +59,17 @@ pub fn Game.after(self, turn: Turn) -> Game? {
   }
 
   Game { lines, mover: @mover.other(), other_waited: turn is :wait }
+}
+
+spec fn Game.is_legal(self, turn: Turn) -> Bool {
+  :act(at, move) = turn else return true
+  at < @lines.size and @lines[at].after(@mover, move) is not none
+}
+
+// At most, there's a wait before each move, and two more at the end.
+spec fn Game.turns_left(self) -> Int {
+  if @is_over() { return 0 }
+  2 * @lines.sum(line => line.moves_left()) + if @other_waited { 1 } else { 2 }
 }
 
 pub fn Game.your_lead(self) -> Int { @score(:you) - @score(:rival) }

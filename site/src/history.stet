@@ -10,10 +10,16 @@ pub data Mark { best_turn: Turn, best_lead: Int, lead: Int }
 
 pub fn Mark.cost(self) -> Int { @best_lead - @lead }
 
+spec fn Mark.has_the_best_of(self, game: Game) -> Bool {
+  @best_lead == best_lead_in(game)
+    and game.after(@best_turn) is some(next)
+    and @best_lead == -best_lead_in(next)
+}
+
 // A turn that was taken. It only has a mark if the coach solved the game before and after it.
 pub type Step { pub readonly before: Position, pub readonly turn: Turn, pub readonly mark: Mark? }
   claim if @mark is some(mark) {
-    mark.best_lead == best_lead_in(@before.game)
+    mark.has_the_best_of(@before.game)
       and mark.lead <= mark.best_lead
       and @before.game.after(@turn) is some(next)
       and mark.lead == -best_lead_in(next)
@@ -49,7 +55,7 @@ pub fn History.play(edit self, turn: Turn) -> Bool {
 
 fn mark_for(before: Position, after: Position) -> Mark? {
   claim if result is some(mark) {
-    mark.best_lead == best_lead_in(before.game) and mark.lead == -best_lead_in(after.game)
+    mark.has_the_best_of(before.game) and mark.lead == -best_lead_in(after.game)
   }
 
   :solved(best) = work_out(before) else return none
