@@ -105,7 +105,7 @@ proof fn misses_no_move(lines: [Line], mover: Side, waiting: Int, count: Int, at
   }
 }
 
-pub proof fn leads_are_opposite(lines: [Line], side: Side) {
+proof fn leads_are_opposite(lines: [Line], side: Side) {
   claim lead_at_closing(lines, side.other()) == -lead_at_closing(lines, side)
 }
 
@@ -114,17 +114,12 @@ pub proof fn moving_never_hurts(lines: [Line], side: Side) {
   claim first_lead(lines, side) >= -first_lead(lines, side.other())
   claim best_lead(lines, side, true) == max(first_lead(lines, side), lead_at_closing(lines, side))
 
-  leads_are_opposite(lines, side)
   is_best_turn(lines, side, true, best_lead(lines, side, true))
-  is_best_turn(lines, side, false, best_lead(lines, side, true))
-  is_best_turn(lines, side, true, first_lead(lines, side))
   is_best_turn(lines, side, false, first_lead(lines, side))
   is_best_turn(lines, side, true, lead_at_closing(lines, side))
   is_best_turn(lines, side.other(), true, lead_at_closing(lines, side.other()))
   is_best_turn(lines, side, false, lead_after_wait(lines, side, false))
   is_best_turn(lines, side.other(), false, lead_after_wait(lines, side.other(), false))
-  is_best_turn(lines, side.other(), true, best_lead(lines, side.other(), true))
-  is_best_turn(lines, side.other(), false, best_lead(lines, side.other(), true))
 }
 
 // The definition above is about the very game that the page plays. At the end the best lead is the
@@ -182,13 +177,12 @@ proof fn turn_is_counted(game: Game, turn: Turn) {
   }
 }
 
-pub proof fn ends_as_it_stands(lines: [Line], side: Side, other_waited: Bool) {
+proof fn ends_as_it_stands(lines: [Line], side: Side, other_waited: Bool) {
   require every line in lines { line.is_closed() }
   decreases if other_waited { 0 } else { 1 }
   claim best_lead(lines, side, other_waited) == lead_at_closing(lines, side)
 
   if not other_waited { ends_as_it_stands(lines, side.other(), true) }
-  leads_are_opposite(lines, side)
   is_best_turn(lines, side, other_waited, lead_at_closing(lines, side))
   is_best_turn(lines, side, other_waited, lead_at_closing(lines, side) + 1)
 }

@@ -41,7 +41,6 @@ pub fn most_urgent_first(parts: [Frozen<Solved>]) -> List<Size> {
   claim every at in 0..parts.size { result.has(at) }
 
   var order: List<Size> = List.filled_by(parts.size, at => at)
-  prove every at in 0..parts.size { order[at] == at and order.has(at) }
   order.sort_by(at => -parts[at].heat.urgency())
   order
 }

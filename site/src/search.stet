@@ -2,8 +2,8 @@
 import ./game { Game, Turn }
 import ./line { Line, Move }
 import ./perfect_play {
-  best_lead_in, first_lead, is_best_turn, lead_after_move, lead_at_closing, leads_are_opposite,
-  matches_the_game, move_reaches, moving_never_hurts,
+  best_lead_in, first_lead, is_best_turn, lead_after_move, lead_at_closing, matches_the_game,
+  move_reaches, moving_never_hurts,
 }
 import ./position { Position, lines_of, most_urgent_first }
 import ./side { Side }
@@ -82,7 +82,6 @@ fn Search.reaches(edit self, parts: [Frozen<Solved>], side: Side, target: Int) -
     proof at_most_first_in_both(lines, at, side)
     proof at_least_first_in_one(lines, at, side)
     rest = parts[..at] + parts[at + 1..]
-    prove lines_of(rest) == lines.without(at)
     return @reaches(rest, side, target - parts[at].moving_first(side))
   }
 
@@ -123,7 +122,6 @@ fn Search.turn_reaches(edit self, parts: [Frozen<Solved>], side: Side, target: I
 
   proof is_best_turn(lines, side, false, target)
   proof is_best_turn(lines, side.other(), true, 1 - target)
-  proof leads_are_opposite(lines, side)
   if @some_move_reaches(parts, side, target) { return true }
   closing_lead(parts, side) >= target and not @some_move_reaches(parts, side.other(), 1 - target)
 }
@@ -165,7 +163,6 @@ fn Search.line_reaches(
     @steps_left -= 1
     var changed: List<Frozen<Solved>> = parts
     changed[at] = choice.next
-    prove lines_of(changed) == lines.with_item_at(at, choice.next.line)
     if not @reaches(changed, side.other(), 1 - target) { return true }
   }
 

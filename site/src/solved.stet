@@ -1,7 +1,7 @@
 // Solves a line by itself, along with every position that it can turn into.
 import ./heat { Heat }
 import ./line { Line, Move, move_count, move_numbered }
-import ./perfect_play { best_lead, first_lead, is_best_turn, lead_after_move, move_reaches }
+import ./perfect_play { best_lead, first_lead, is_best_turn, lead_after_wait }
 import ./side { BySide, Side }
 
 pub data Choice { move: Move, next: Frozen<Solved> }
@@ -106,11 +106,7 @@ fn best_of(choices: [Choice], side: Side, waiting: Int) -> Int {
   claim is_greatest(result, choices, side, waiting)
 
   var best = waiting
-  for at, choice in choices {
-    invariant is_greatest(best, choices[..at], side, waiting)
-
-    best = max(best, choice.next.moving_second(side))
-  }
+  for choice in choices { best = max(best, choice.next.moving_second(side)) }
 
   best
 }
@@ -124,14 +120,8 @@ spec fn is_greatest(best: Int, choices: [Choice], side: Side, waiting: Int) -> B
 
 proof fn is_best_lead(line: Line, side: Side, other_waited: Bool, choices: [Choice], best: Int) {
   require lists_the_moves(choices, line, side, move_count)
-  require is_greatest(best, choices, side, perfect_play.lead_after_wait([line], side, other_waited))
+  require is_greatest(best, choices, side, lead_after_wait([line], side, other_waited))
   claim best == best_lead([line], side, other_waited)
-
-  prove every next: Line { [line].with_item_at(0, next) == [next] }
-  prove every choice in choices {
-    lead_after_move([line], side, 0, choice.next.line)
-      == -first_lead([choice.next.line], side.other())
-  }
 
   is_best_turn([line], side, other_waited, best)
   is_best_turn([line], side, other_waited, best + 1)

@@ -3,8 +3,7 @@
 // relies on them to leave out settled lines, and to stop early.
 import ./line { Line, Move }
 import ./perfect_play {
-  best_lead, ends_as_it_stands, first_lead, is_best_turn, lead_after_move, lead_at_closing,
-  move_reaches, moves_left, moving_never_hurts,
+  first_lead, is_best_turn, lead_after_move, move_reaches, moves_left, moving_never_hurts,
 }
 import ./side { Side }
 
@@ -13,9 +12,7 @@ pub proof fn at_most_first_everywhere(lines: [Line], side: Side) {
   decreases lines.size
   claim first_lead(lines, side) <= lines.sum(line => first_lead([line], side))
 
-  if lines.is_empty() {
-    ends_as_it_stands(lines, side, false)
-  } else {
+  if not lines.is_empty() {
     at_most_first_in_both(lines, lines.size - 1, side)
     at_most_first_everywhere(lines.without(lines.size - 1), side)
   }
@@ -69,8 +66,6 @@ pub proof fn at_least_first_in_one(lines: [Line], at: Int, side: Side) {
   // If the best start in a part is a move, it's made in the whole game.
   line_move_carries(lines, at, side, first_lead(line, side))
   rest_move_carries(lines, at, side, first_lead(rest, side))
-  is_best_turn(lines, side, false, first_lead(line, side) - first_lead(rest, side.other()))
-  is_best_turn(lines, side, false, first_lead(rest, side) - first_lead(line, side.other()))
 
   // If it's to wait, then moving second in both parts is enough.
   moving_never_hurts(line, side.other())
@@ -93,11 +88,9 @@ proof fn move_is_answered(lines: [Line], at: Int, side: Side, moved: Int, move: 
   changed = lines.with_item_at(moved, next)
   at_least_first_in_one(changed, at, side.other())
   if moved == at {
-    prove changed.without(at) == rest and [lines[at]].with_item_at(0, next) == [next]
     is_best_turn([lines[at]], side, false, lead_after_move([lines[at]], side, 0, next))
   } else {
     within = if moved < at { moved } else { moved - 1 }
-    prove changed.without(at) == rest.with_item_at(within, next) and rest[within] == lines[moved]
     is_best_turn(rest, side, false, lead_after_move(rest, side, within, next))
   }
 }
@@ -116,8 +109,6 @@ proof fn line_move_carries(lines: [Line], at: Int, side: Side, target: Int) {
     }
   } by {
     next = lines[at].after(side, move) else lines[at]
-    prove lines.with_item_at(at, next).without(at) == lines.without(at)
-    prove [lines[at]].with_item_at(0, next) == [next]
     at_most_first_in_both(lines.with_item_at(at, next), at, side.other())
   }
 }
@@ -141,8 +132,6 @@ proof fn rest_move_carries(lines: [Line], at: Int, side: Side, target: Int) {
     next = rest[within].after(side, move) else rest[within]
     moved = if within < at { within } else { within + 1 }
     prove lines[moved] == rest[within]
-    prove lines.with_item_at(moved, next).without(at) == rest.with_item_at(within, next)
     at_most_first_in_both(lines.with_item_at(moved, next), at, side.other())
-    prove lead_after_move(lines, side, moved, next) >= in_whole
   }
 }
