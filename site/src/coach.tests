@@ -50,3 +50,11 @@ test "in settled lines the coach collects what's owed, and then waits" {
   expect turn == :act(1, :swap(1)) and reason_for(position, turn, none) == :collects(1)
   expect work_out(Position(Game([line_of(:bakery, "9Y! 2s")], :you))).turn() == :wait
 }
+
+test "after a wait, an estimate ends the day only for a side that gains by it" {
+  for (text, is_ended) in [("9Y 2R!", true), ("9R 2Y!", false)] {
+    game = Game([line_of(:bakery, text), line_of(:bakery, text)], :rival)
+    position = Position(game).after(:wait) else panic("waiting is allowed")
+    expect (estimate(position).turn() is :wait) == is_ended
+  }
+}

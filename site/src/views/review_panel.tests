@@ -35,6 +35,9 @@ test "following the solver wins by what it forecast, and every client pays once"
   tab.click("Receipts")
   expect tab.texts(css("tbody td:nth-child(1)")).sorted() == clients.sorted()
   expect total(tab.texts(css("tbody td:nth-child(4)"))) == yours + rivals
+  tab.click("Close")
+  tab.click("Next day")
+  expect tab.is_visible("Day 2, against Prudence, who solves the game")
 }
 
 test "the review lists a costly turn, and lets you retry it" {
