@@ -21,6 +21,7 @@ pub type Step { pub readonly before: Position, pub readonly turn: Turn, pub read
   claim if @mark is some(mark) {
     mark.has_the_best_of(@before.game)
       and mark.lead <= mark.best_lead
+      and (if mark.cost() returns cost { cost == mark.best_lead - mark.lead })
       and @before.game.after(@turn) is some(next)
       and mark.lead == -best_lead_in(next)
   }
