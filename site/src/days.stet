@@ -1,4 +1,5 @@
-// Deals the five lines for a numbered day. The same number always gives the same game.
+// Deals the five lines for a numbered day. The same number always gives the same game, and saves
+// rely on that, so days.tests pins the deals.
 import random
 import ./counter { Counter }
 import ./game { Game }

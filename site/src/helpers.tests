@@ -16,6 +16,17 @@ pub fn line_from(counter: Counter, spots: [Spot], limit: Size) -> Line {
   Line(counter, kept.map(spot => u8(spot.tip)), people)
 }
 
+// A line's people and tips, in the notation that `line_of` reads.
+pub fn written(line: Line) -> Text {
+  words = List.filled_by(line.people.size, place => {
+    person = line.people[place]
+    letter = match person.side { some(:you) => "Y"; some(:rival) => "R"; none => "s" }
+    "{line.tips[place]}{letter}{"!".repeat(person.excuses)}"
+  })
+
+  words.join(" ")
+}
+
 // Plays out every possible game, with no shortcuts, and returns the mover's best lead.
 pub fn brute_force(game: Game) -> Int {
   if game.is_over() {

@@ -1,5 +1,6 @@
 // The lines that a day can open with. They were picked from thousands of random ones, for having
-// follow-ups and a range of urgencies. Each may be dealt with the sides exchanged.
+// follow-ups and a range of urgencies. Each may be dealt with the sides exchanged. Changing,
+// adding or reordering them would make old saves replay as other games.
 import ./counter { Counter }
 
 // The urgency that a line starts with, in coins.

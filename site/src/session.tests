@@ -50,6 +50,22 @@ test "two tabs share one game, and the rival answers each turn once" {
   expect first.texts(css(".scores dd")) == ["23", "15"] and first.is_visible("Your turn.")
 }
 
+// The turns of a whole game as the first release saved them, with every kind of move in every line.
+const old_turns: [u8] = embed "golden/turns.json"
+
+test "an old save replays as the game that it was" {
+  set_time_limit(120s)
+  tab = open_tab("/")
+
+  // JavaScript's own numbers would round this day to its neighbor.
+  fields = `"day":"9007199254740993","rival":"steady","turns":`
+  tab.store(:local, "day", "\{{fields}{old_turns.utf8_lossy()}\}")
+  tab.reload()
+  expect tab.is_visible("Day 9007199254740993, against Stella, who follows the gauges")
+  expect tab.texts(css(".scores dd")) == ["75", "72"]
+  expect tab.is_visible("Your forecast lead over 32 turns")
+}
+
 test "a damaged save gives a fresh game" {
   tab = open_tab("/")
   tab.click("Advance to serve Ada")
