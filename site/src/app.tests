@@ -13,6 +13,35 @@ test "the street shows five counters, and who is waiting at each" {
       + "Finn, rival client, tip 2, 1 excuse."
 }
 
+test "each counter's sign gives the rules that the rulebook has for it" {
+  tab = open_tab("/")
+  expect tab.texts(css(".bakery .sign li")) == [
+    "Advance serves the first person, if that's your client.",
+    "Swap with the person just ahead.",
+    "Bag by your client: no rival can take that place.",
+  ]
+  expect tab.texts(css(".post_office .sign li")) == [
+    "Advance serves the first two people.",
+    "Swap with the person two places ahead.",
+    "Bag by your client: no rival can take or pass that place.",
+  ]
+  expect tab.texts(css(".pharmacy .sign li")) == [
+    "Advance serves the first person.",
+    "Swap with the nearest stranger ahead.",
+    "Bag by a stranger: no rival can take that place.",
+  ]
+  expect tab.texts(css(".box_office .sign li")) == [
+    "Advance serves your first client and all ahead of them.",
+    "Swap with the nearest rival client ahead.",
+    "Bag by a rival client: no rival can swap up from there.",
+  ]
+  expect tab.texts(css(".station .sign li")) == [
+    "Advance serves the first person and clears bags away.",
+    "Swap to your bag if it's ahead, or else up one place.",
+    "Bag by a rival client: marks that place for your swap.",
+  ]
+}
+
 test "a line offers just the moves that its rules allow" {
   tab = open_tab("/")
   expect tab.count(css(".bakery .move")) == 4

@@ -20,7 +20,12 @@ pub fn line_from(counter: Counter, spots: [Spot], limit: Size) -> Line {
 pub fn written(line: Line) -> Text {
   words = List.filled_by(line.people.size, place => {
     person = line.people[place]
-    letter = match person.side { some(:you) => "Y"; some(:rival) => "R"; none => "s" }
+    letter = match person.side {
+      some(:you) => "Y"
+      some(:rival) => "R"
+      none => "s"
+    }
+
     "{line.tips[place]}{letter}{"!".repeat(person.excuses)}"
   })
 

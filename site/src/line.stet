@@ -121,7 +121,7 @@ fn Line.can_leave_bag(self, side: Side, place: Place) -> Bool {
   }
 }
 
-// The line after a move, or none if the move isn't allowed.
+// The line after a move, or none if the move isn't allowed. The rulebook says just what it does.
 pub fn Line.after(self, side: Side, move: Move) -> Line? {
   claim if result is some(next) { next.follows(self) and next.moves_left() < @moves_left() }
 
