@@ -88,6 +88,21 @@ test "undo restores the start, whether or not the rival has answered" {
   expect tab.texts(css("main")) == start and tab.is_disabled("Undo")
 }
 
+test "each undo takes back just one of your turns, with its mark" {
+  tab = open_tab("/")
+  var screens = List<List<Text>>()
+  for label in ["Advance to serve Ada", "Advance to serve Gia and Hal", "Wait"] {
+    screens.push(tab.texts(css(".street, .scoreboard, .coach")))
+    tab.click(label)
+    wait(2s)
+  }
+
+  for screen in reverse screens {
+    tab.click("Undo")
+    expect tab.texts(css(".street, .scoreboard, .coach")) == screen
+  }
+}
+
 test "a line that has closed shows its final order and its takings, and offers no moves" {
   tab = open_tab("/")
   tab.click("Lessons")

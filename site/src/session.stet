@@ -75,7 +75,7 @@ fn save() {
     return
   }
 
-  @saved.set(SavedDay { day: @day, rival: @rival, turns: @history.steps.map(step => step.turn) })
+  @saved.set(SavedDay { day: @day, rival: @rival, turns: @history.turns() })
 }
 
 task answer {

@@ -51,3 +51,18 @@ test "the review lists a costly turn, and lets you retry it" {
   tab.click("Retry turn 1")
   expect tab.texts(css(".scores dd")) == ["0", "0"] and tab.is_visible("Leave a bag by Eve")
 }
+
+test "retrying a later turn brings back the game before it, and a reload keeps that" {
+  set_time_limit(120s)
+  tab = open_tab("/")
+  tab.click("Advance to serve Ada")
+  wait(2s)
+  before = tab.texts(css(".street, .scoreboard, .coach"))
+  tab.click("Leave a bag by Otto")
+  wait(2s)
+  follow_the_solver(tab)
+  tab.click("Retry turn 3")
+  expect tab.texts(css(".street, .scoreboard, .coach")) == before
+  tab.reload()
+  expect tab.texts(css(".street, .scoreboard, .coach")) == before
+}
