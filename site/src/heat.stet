@@ -14,9 +14,16 @@ pub fn Heat.settled(your_lead: Int) -> Heat {
   Heat { walls: BySide { you: [], rival: [] }, mean: your_lead * ticks_per_coin }
 }
 
+// With no fee, each side gets its exact result for moving `first`, in coins.
 // `best_after(side, fee)` is the best lead that a side can get with a move, before paying for it.
-pub fn Heat.contested(best_after: fn(Side, Size) -> Int) -> Heat {
-  var walls = BySide { you: List<Int>(), rival: List<Int>() }
+pub fn Heat.contested(first: BySide<Int>, best_after: fn(Side, Size) -> Int) -> Heat {
+  claim result.urgency() > 0
+
+  var walls: BySide<List<Int>> = BySide {
+    you: [first.you * ticks_per_coin],
+    rival: [-first.rival * ticks_per_coin],
+  }
+
   loop {
     fee = walls.you.size
     you_first = best_after(:you, fee) - fee

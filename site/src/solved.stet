@@ -17,6 +17,8 @@ pub type Solved {
   claim @first.you == first_lead([@line], :you) and @first.rival == first_lead([@line], :rival)
   claim lists_the_moves(@choices.you, @line, :you, move_count)
   claim lists_the_moves(@choices.rival, @line, :rival, move_count)
+  // The gauge reads 0 just when the line is settled.
+  claim (@heat.urgency() == 0) == (@first.you == -@first.rival)
 
 // The choices are legal moves, and include every legal move that's numbered below `count`.
 pub spec fn lists_the_moves(choices: [Choice], line: Line, side: Side, count: Int) -> Bool {
@@ -60,7 +62,7 @@ fn Known.solve(edit self, line: Line) -> Frozen<Solved> {
   if @positions.get(line) is some(solved) { return solved }
   choices = BySide { you: @choices_for(line, :you), rival: @choices_for(line, :rival) }
   first = BySide { you: best_start(line, :you, choices), rival: best_start(line, :rival, choices) }
-  heat = if first.you == -first.rival { Heat.settled(first.you) } else { heat_of(choices) }
+  heat = if first.you == -first.rival { Heat.settled(first.you) } else { heat_of(first, choices) }
   solved = Frozen.of(Solved { id: @positions.size, line, first, choices, heat })
   @positions[line] = solved
   solved
@@ -81,8 +83,8 @@ fn Known.choices_for(edit self, line: Line, side: Side) -> List<Choice> {
   choices.sorted_by(choice => -side.sign() * choice.next.heat.mean)
 }
 
-fn heat_of(choices: BySide<List<Choice>>) -> Heat {
-  Heat.contested((side, fee) => {
+fn heat_of(first: BySide<Int>, choices: BySide<List<Choice>>) -> Heat {
+  Heat.contested(first, (side, fee) => {
     leads = choices.of_side(side).map(choice => choice.next.heat.lead(side, side.other(), fee))
     leads.max() else panic("a line in which only one side can move is settled")
   })
