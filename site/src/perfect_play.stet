@@ -31,6 +31,11 @@ spec fn best_of_moves(lines: [Line], mover: Side, waiting: Int, count: Int) -> I
 
 pub spec fn best_lead_in(game: Game) -> Int { best_lead(game.lines, game.mover, game.other_waited) }
 
+// Whether a turn ends worse for the mover than a best one does, or isn't allowed at all.
+pub spec fn falls_short(game: Game, turn: Turn) -> Bool {
+  if game.after(turn) is some(next) { -best_lead_in(next) < best_lead_in(game) } else { true }
+}
+
 // The best lead for a side that moves first, when nobody has just waited.
 pub spec fn first_lead(lines: [Line], side: Side) -> Int { best_lead(lines, side, false) }
 

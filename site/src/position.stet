@@ -39,6 +39,11 @@ fn part_after(part: Solved, side: Side, move: Move) -> Frozen<Solved> {
 pub fn most_urgent_first(parts: [Frozen<Solved>]) -> List<Size> {
   claim every at in result { at < parts.size }
   claim every at in 0..parts.size { result.has(at) }
+  claim every later in 0..result.size {
+    every earlier in 0..later {
+      parts[result[earlier]].heat.urgency() >= parts[result[later]].heat.urgency()
+    }
+  }
 
   var order: List<Size> = List.filled_by(parts.size, at => at)
   order.sort_by(at => -parts[at].heat.urgency())

@@ -2,8 +2,8 @@
 import ./game { Game, Turn }
 import ./line { Line, Move }
 import ./perfect_play {
-  best_lead_in, first_lead, is_best_turn, lead_after_move, lead_at_closing, matches_the_game,
-  move_reaches, moving_never_hurts,
+  best_lead_in, falls_short, first_lead, is_best_turn, lead_after_move, lead_at_closing,
+  matches_the_game, move_reaches, moving_never_hurts,
 }
 import ./position { Position, lines_of, most_urgent_first }
 import ./side { Side }
@@ -20,10 +20,16 @@ type OutOfSteps {}
 
 // Finds the first of the candidates that's a best turn. It's none if the steps run out.
 pub fn solve(position: Position, candidates: [Turn], max_steps: Size) -> Solution? {
-  claim if result is some(solution) { solution.game == position.game }
+  claim if result is some(solution) { solution.is_first_best(position.game, candidates) }
 
   var search = Search { steps_left: max_steps }
   search.solve(position, candidates) catch OutOfSteps(_) { none }
+}
+
+pub spec fn Solution.is_first_best(self, game: Game, candidates: [Turn]) -> Bool {
+  @game == game and any found in 0..candidates.size {
+    candidates[found] == @turn and every tried in candidates[..found] { falls_short(game, tried) }
+  }
 }
 
 type Search { steps_left: Size, learned: Map<(List<Size>, Side), Bounds> = Map() }
@@ -33,10 +39,14 @@ type Bounds { parts: List<Frozen<Solved>>, side: Side, low: Int, high: Int }
   claim @low <= first_lead(lines_of(@parts), @side) <= @high
 
 fn Search.solve(edit self, position: Position, candidates: [Turn]) -> Solution? {
-  claim if succeeds and result is some(solution) { solution.game == position.game }
+  claim if succeeds and result is some(solution) {
+    solution.is_first_best(position.game, candidates)
+  }
 
   lead = @best_lead(position)
-  for turn in candidates {
+  for done, turn in candidates {
+    invariant every tried in candidates[..done] { falls_short(position.game, tried) }
+
     next = position.after(turn) else continue
     proof matches_the_game(position.game)
     if not @position_reaches(next, 1 - lead) { return Solution { game: position.game, turn, lead } }
