@@ -1,10 +1,12 @@
 // The coach's advice about the combined game, and how far it can be trusted.
 import ./game { Game, Turn }
-import ./gauges { estimated_lead, ranked_turns, urgency_elsewhere }
+import ./gauges { estimated_lead, outranks, ranked_turns, urgency_at, urgency_elsewhere }
 import ./heat { ticks_per_coin }
-import ./perfect_play { best_lead_in }
+import ./line { Move }
+import ./perfect_play { best_lead_in, falls_short, matches_the_game }
 import ./position { Position }
 import ./search { Solution }
+import ./settled { are_settled, owes, waits_or_collects }
 
 // This is well under a second's work. A whole day usually takes less than a tenth of it.
 const usual_max_steps = 1_000_000
@@ -24,6 +26,7 @@ pub fn estimate(position: Position) -> Advice {
 pub fn work_out(position: Position, max_steps: Size = usual_max_steps) -> Advice {
   require not position.game.is_over()
   claim result.label() == "Estimate" or is_exact(result, position.game)
+  claim result.label() == "Estimate" or is_first_choice(position, result.turn())
 
   solution =
     search.solve(position, ranked_turns(position), max_steps) else return estimate(position)
@@ -35,6 +38,13 @@ pub spec fn is_exact(advice: Advice, game: Game) -> Bool {
   advice.your_lead() == game.mover.sign() * best_lead_in(game) * ticks_per_coin
     and game.after(advice.turn()) is some(next)
     and best_lead_in(next) == -best_lead_in(game)
+}
+
+// It's a best turn, and none that the gauges rank above it is.
+spec fn is_first_choice(position: Position, turn: Turn) -> Bool {
+  not falls_short(position.game, turn) and every other: Turn {
+    if outranks(position, other, turn) { falls_short(position.game, other) }
+  }
 }
 
 pub fn Advice.label(self) -> Str {
@@ -71,10 +81,72 @@ pub fn threat_after(position: Position, last: Turn?) -> Size? {
 }
 
 pub fn reason_for(position: Position, turn: Turn, last: Turn?) -> Reason {
+  claim if is_first_choice(position, turn) { result.is_true(position, turn, last) }
+
+  proof matches_the_game(position.game)
   :act(at, _) = turn else return :waits
   part = position.parts[at]
   if part.heat.urgency() < urgency_elsewhere(position, at) { return :beats_gauges(at) }
-  if part.is_settled() { return :collects(at) }
+  if part.is_settled() {
+    prove are_settled(position.game.lines)
+    proof waits_or_collects(position.game)
+    return :collects(at)
+  }
+
   threat = threat_after(position, last) else return :most_urgent(at)
   if threat == at { :answers_threat(at) } else { :ignores_threat(at, threat) }
+}
+
+// What each reason states as a fact, when it's shown under the label "Solved".
+pub spec fn Reason.is_true(self, position: Position, turn: Turn, last: Turn?) -> Bool {
+  game = position.game
+  match self {
+    :most_urgent(at) => turn.is_in(at) and is_most_urgent(position, at)
+    :answers_threat(at) =>
+      turn.is_in(at) and is_most_urgent(position, at) and is_threat(game, last, at)
+    :ignores_threat(at, threat) => turn.is_in(at)
+      and is_most_urgent(position, at)
+      and is_threat(game, last, threat)
+      and threat != at
+
+    // "Every move in a more urgent line ends worse", and there is such a line.
+    :beats_gauges(at) => turn.is_in(at)
+      and (any other in 0..game.lines.size {
+        urgency_at(position, other) > urgency_at(position, at)
+      })
+      and every other in 0..game.lines.size {
+        if urgency_at(position, other) > urgency_at(position, at) {
+          every move: Move { ends_worse(game, :act(other, move), turn) }
+        }
+      }
+
+    // "Every line is settled, but that one needs a move to bring in what it's worth."
+    :collects(at) => turn.is_in(at)
+      and are_settled(game.lines)
+      and at < game.lines.size
+      and owes(game.lines[at], game.mover)
+
+    // "There's nothing to gain by moving."
+    :waits => turn is :wait and every other: Turn { not ends_worse(game, :wait, other) }
+  }
+}
+
+// Moving there first is worth something, "and no line is more urgent".
+spec fn is_most_urgent(position: Position, at: Size) -> Bool {
+  urgency_at(position, at) > 0
+    and every part in position.parts { part.heat.urgency() <= urgency_at(position, at) }
+}
+
+// The other side has just moved in this line, and it matters who moves there next.
+spec fn is_threat(game: Game, last: Turn?, at: Size) -> Bool {
+  last is some(turn)
+    and turn.is_in(at)
+    and at < game.lines.size
+    and not are_settled([game.lines[at]])
+}
+
+// With perfect play, `turn` gives the mover less than `better` does, or it isn't allowed at all.
+spec fn ends_worse(game: Game, turn: Turn, better: Turn) -> Bool {
+  game.after(better) is some(best)
+    and if game.after(turn) is some(next) { -best_lead_in(next) < -best_lead_in(best) }
 }

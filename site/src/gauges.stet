@@ -7,6 +7,10 @@ import ./solved { Choice, lists_the_moves }
 
 // The greatest urgency among all the lines but one, in ticks.
 pub fn urgency_elsewhere(position: Position, skipped: Size) -> Size {
+  claim every at, part in position.parts { at == skipped or part.heat.urgency() <= result }
+  claim result == 0
+    or any at, part in position.parts { at != skipped and part.heat.urgency() == result }
+
   var greatest: Size = 0
   for at, part in position.parts {
     if at != skipped { greatest = max(greatest, part.heat.urgency()) }

@@ -32,17 +32,25 @@ pub fn written(line: Line) -> Text {
   words.join(" ")
 }
 
+fn all_turns(game: Game) -> List<Turn> {
+  var turns: List<Turn> = [:wait]
+  for at in 0..game.lines.size {
+    for number in 0..move_count { turns.push(:act(at, move_numbered(number))) }
+  }
+
+  turns
+}
+
+pub fn legal_turns(game: Game) -> List<Turn> {
+  all_turns(game).filter(turn => game.after(turn) is not none)
+}
+
 // Plays out every possible game, with no shortcuts, and returns the mover's best lead.
 pub fn brute_force(game: Game) -> Int {
   if game.is_over() {
     return game.score(game.mover) - game.score(game.mover.other())
   }
 
-  var turns: List<Turn> = [:wait]
-  for at in 0..game.lines.size {
-    for number in 0..move_count { turns.push(:act(at, move_numbered(number))) }
-  }
-
-  leads = turns.filter_map(turn => game.after(turn)).map(next => -brute_force(next))
+  leads = all_turns(game).filter_map(turn => game.after(turn)).map(next => -brute_force(next))
   leads.max() else panic("waiting is always allowed")
 }

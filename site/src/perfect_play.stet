@@ -166,7 +166,7 @@ pub proof fn matches_the_game(game: Game) {
   }
 }
 
-proof fn turn_is_counted(game: Game, turn: Turn) {
+pub proof fn turn_is_counted(game: Game, turn: Turn) {
   claim if game.after(turn) is some(next) {
     -best_lead_in(next) <= best_lead_in(game)
       and if turn is :wait {
