@@ -1,5 +1,6 @@
 // How much help you've asked the coach for, and the advice that results.
-import ./coach { Advice, estimate, work_out }
+import ./briefing { Briefing, brief }
+import ./coach { Advice }
 import ./game { Game, Turn }
 import ./session
 
@@ -13,17 +14,19 @@ pub live wants_advice = if session.lesson is none {
   @wants_advice_in_lessons
 }
 
-// Each request is kept with the game that it was made in, so it lapses as soon as anything changes.
+// Each request is kept with the game that it was made in, and only counts while that game is shown.
 var asked_to_solve: Game? = none
 var asked_for_move: Game? = none
 
-pub live advice: Advice? = if not @wants_advice or not session.is_your_turn {
+pub live briefing: Briefing? = if not @wants_advice or not session.is_your_turn {
   none
-} else if @asked_to_solve == session.game {
-  work_out(session.history.now)
 } else {
-  estimate(session.history.now)
+  brief(session.history, @asked_to_solve)
 }
+
+pub live advice: Advice? = @briefing?.advice
+
+tested claim if @advice is some(:solved(solution)) { solution.game == session.game }
 
 pub live shown_turn: Turn? = if @asked_for_move == session.game { @advice?.turn() } else { none }
 

@@ -1,5 +1,5 @@
 // The coach's advice for this turn, and its mark for your last one.
-import ../coach { Advice, reason_for }
+import ../briefing { Briefing }
 import ../coaching { explain, forecast, verdict }
 import ../hints
 import ../session
@@ -20,8 +20,8 @@ pub view CoachPanel() {
       </label>
     </header>
     <div class="advice" class.roomy={hints.wants_advice}>
-      if hints.advice is some(advice) {
-        <Recommendation advice={advice}/>
+      if hints.briefing is some(briefing) {
+        <Recommendation briefing={briefing}/>
       } else if hints.wants_advice {
         <p class="muted">"Let's see what {session.rival.title} does."</p>
       } else {
@@ -37,10 +37,9 @@ pub view CoachPanel() {
   </section>
 }
 
-view Recommendation(advice: Advice) {
-  position = session.history.now
-  reason = reason_for(position, advice.turn(), session.history.last_turn())
-  remark = explain(position, reason, session.rival.title)
+view Recommendation(briefing: Briefing) {
+  (position, advice) = (session.history.now, briefing.advice)
+  remark = explain(position, briefing.reason, session.rival.title)
 
   <header>
     <h3>{remark.headline}</h3>

@@ -1,0 +1,23 @@
+// All that the coach has to say about the game as it stands.
+import ./coach { Advice, Reason, estimate, is_exact, reason_for, work_out }
+import ./game { Game }
+import ./history { History }
+
+// Only `brief` can make one, so a reason always goes with its own advice.
+pub type Briefing { pub readonly advice: Advice, pub readonly reason: Reason }
+
+// `asked_to_solve` is the game in which you last asked for a solution, which may be long gone.
+pub fn brief(history: History, asked_to_solve: Game?) -> Briefing {
+  require not history.now.game.is_over()
+
+  // Whichever game that was, solved advice and its reason are true of the one that's being played.
+  claim if result.advice.label() != "Estimate" {
+    asked_to_solve == history.now.game
+      and is_exact(result.advice, history.now.game)
+      and result.reason.is_true(history.now, result.advice.turn(), history.steps.last()?.turn)
+  }
+
+  now = history.now
+  advice = if asked_to_solve == now.game { work_out(now) } else { estimate(now) }
+  Briefing { reason: reason_for(now, advice.turn(), history.last_turn()), advice }
+}
