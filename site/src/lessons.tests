@@ -30,3 +30,9 @@ test "the gauges read what the lessons say they do" {
     == [6, 8, 6]
   expect starts[4].after(:act(0, :swap(2))).map(readings) == "10 6"
 }
+
+// Names go by counter, so two lines at one counter would put a name on two receipts.
+test "a lesson has no counter twice" {
+  counters = each(Lesson.all).start().lines.map(line => line.counter)
+  expect Set.of(counters).size == counters.size
+}

@@ -44,9 +44,17 @@ pub type Line {
   pub readonly bags: BySide<Bag> = BySide { you: :in_hand, rival: :in_hand },
 }
   claim @served <= @people.size <= max_people and @tips.size == @people.size
+  claim have_own_tickets(@people)
+
+spec fn have_own_tickets(people: [Person]) -> Bool {
+  every later, person in people {
+    every earlier in 0..later { people[earlier].ticket != person.ticket }
+  }
+}
 
 pub fn Line.new(counter: Counter, take tips: List<u8>, take people: List<Person>) -> Line {
   require tips.size == people.size and people.size <= max_people
+  require every place, person in people { person.ticket == place }
 
   Line { counter, tips, people }
 }

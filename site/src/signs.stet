@@ -50,3 +50,10 @@ pub fn name_of(counter: Counter, person: Person) -> Text {
 }
 
 pub fn name_at(line: Line, place: Size) -> Text { name_of(line.counter, line.people[place]) }
+
+// A receipt only has a name to say whose it is.
+pub proof fn no_name_is_shared() {
+  claim every later in 0..names.size {
+    every earlier in 0..later { names[earlier] != names[later] }
+  }
+}
