@@ -48,9 +48,7 @@ proof fn swaps_alike(line: Line, mirror: Line, side: Side, from: Place) {
   require mirrors(line, mirror)
   claim moves_alike(line, mirror, side, :swap(from))
 
-  prove line.swap_target(side, from) == mirror.swap_target(side.other(), from) by {
-    cases line.counter
-  }
+  prove line.swap_target(side, from) == mirror.swap_target(side.other(), from)
 }
 
 proof fn leaves_bags_alike(line: Line, mirror: Line, side: Side, place: Place) {

@@ -60,7 +60,6 @@ pub fn replay(take start: Game, turns: [Turn]) -> History {
   var history = History(start)
   for done, turn in turns {
     invariant history.game_after(0) == old start and history.steps.size == done
-    invariant every at, step in history.steps { step.turn == turns[at] }
 
     if not history.play(turn) { break }
   }

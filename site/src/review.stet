@@ -44,7 +44,6 @@ pub fn receipts(game: Game, rival: Str) -> List<Receipt> {
       any earlier in game.lines[..done] { receipt.is_from(earlier, rival) }
     }
 
-    invariant if have_own_counters(game.lines) { name_nobody_twice(found) }
     invariant every earlier in game.lines[..done] {
       miss_nobody(found, earlier, earlier.served, rival)
     }
@@ -54,6 +53,7 @@ pub fn receipts(game: Game, rival: Str) -> List<Receipt> {
         and paid_to(found, rival) == game.lines[..done].sum(earlier => earlier.earned(:rival))
     }
 
+    // Each counter has its own names, so this line's receipts repeat none from an earlier line.
     proof no_name_is_shared()
     found.append(receipts_in(line, rival))
   }

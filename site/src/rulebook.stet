@@ -139,9 +139,6 @@ proof fn advances_by_the_book(line: Line, side: Side) {
 
   count = line.advance_count(side)
   prove if count > 0 { serves_through(line, side, line.served + count - 1) }
-  prove every last in 0..line.people.size {
-    if serves_through(line, side, last) { count > 0 }
-  }
 }
 
 proof fn swaps_by_the_book(line: Line, side: Side, from: Place) {

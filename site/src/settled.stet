@@ -43,7 +43,6 @@ proof fn collecting_is_best(game: Game, at: Size) {
   worth = first_lead([lines[at]], side)
   moving_never_hurts([lines[at]], side.other())
   is_best_turn([lines[at]], side, false, worth)
-  at_most_first_in_both(lines, at, side)
   results_add_up(lines.without(at), side)
 
   // The line's own best move is a best one in the whole game.
