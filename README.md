@@ -31,19 +31,29 @@ When nobody in a line has an excuse left, they're all served. Two waits in a row
 
 These are proved, for calls that return. It isn't proved that the code never panics.
 
+- **Each counter's moves are those in the table.** A move is accepted just when its counter allows it, and serves, swaps or marks just whom that counter says. The last excuse closes the line (`follows_the_rulebook`). With the sides exchanged, the other side has the same moves, to the same effect (`treats_both_sides_alike`). The proof starts from rulebook.stet, which was written by hand from the table, so change the two together.
 - **A move in one line never changes another** (`Game.after`). Closing time is not a move, and closes all five.
 - **Each client is served and scored once.** No turn adds or loses a person, changes whose client they are, or takes back a service. A score is one tip for each of that side's served clients. Every game ends, and only when everyone has been served (`Game.after`, `Game.score`, `pays_once`).
-- **Each line's results for moving first and second are exact.** They equal plain minimax over the game's own moves and scores, and belong to the line as it now stands (`Solved`, `Position`, `matches_the_game`).
-- **Advice about the combined game is labeled "Estimate" unless it's solved.** With any other label, its forecast is the result of perfect play, and its turn is a legal one that achieves that (`estimate`, `work_out`).
+- **Each line's results for moving first and second are exact.** They equal plain minimax over the game's own moves and scores, and belong to the line as it now stands (`Solved`, `Position`, `matches_the_game`). Its urgency is 0 just when the two results are the same.
+- **Advice about the combined game is labeled "Estimate" unless it's solved.** With any other label, its forecast is the result of perfect play, and its turn is a legal one that achieves that (`estimate`, `work_out`). That's for the game as it now stands, whichever game you asked to have solved (`brief`).
+- **The reason for solved advice is true** (`brief`, `Reason.is_true`). That covers "no line is more urgent", "Every move in a more urgent line ends worse", "Every line is settled, but that one needs a move" and "There's nothing to gain by moving". "More urgent" means a higher reading on its gauge.
 - **A mark is exact.** It gives what a turn cost with perfect play from then on, and a turn that would have cost nothing (`Step`).
+- **Undo and retry bring back the earlier game,** with its turns and marks. Undo goes to just before your last turn, whether or not the rival has answered (`History.undo`, `undo_restores`, `retry_restores`).
+- **Replaying a game's turns from the same start gives the same game.** A replay stops at the first turn that isn't allowed, and no sooner (`replays_as_it_was`, `replay`).
+- **Each served client has one receipt, and nobody else has any.** It has their place's tip and their side, and each side's receipts add up to its score (`receipts`). This supposes that no counter has two lines, and that no rival is called "You".
 
 These are only tested.
 
-- That each counter's moves are those in the table. The proofs take the rules as the code has them.
-- The urgencies, the estimated forecasts and the coach's explanations.
+- That the page gives the coach the game that's on the screen. hints.stet has a claim that's tested after each event of a page test, and hints.tests drives two tabs beside a model, through turns, undos, retries, lessons, new games and reloads.
+- That a day's number deals the same lines as it did when a game was saved. Days 1 to 500 and four large ones are pinned, which takes in every opening, and so is one whole saved game. A save has no version, so a new deal or rule would need one.
+- How high an urgency is, and the estimated forecasts.
+- That each reason is put into the right sentence, and the reasons that come with an estimate.
 - That the search finishes within its budget. If it doesn't, the advice stays an estimate and the turn isn't marked.
-- All that the page shows, including that it draws the proved figures and labels in the right places.
-- Undo, saving, the receipts, the rivals, the deals and the lessons.
+- All that the page shows, including that it draws the proved figures and labels in the right places, and each counter's sign.
+- That the buttons and keys undo, retry and save, and that no day or lesson has a counter twice.
+- The rivals, the fairness of the deals, and the lessons.
+
+A few conditions are checked as the page runs, and panic if a bug breaks them. For instance, a new line's people must be numbered in order, a retry must name a turn that was taken, and the coach can't be asked about a finished game.
 
 ## The code
 
@@ -51,11 +61,11 @@ It's all in site/src.
 
 | | |
 |-|-|
-| The rules | counter, line, game |
-| What "exact" means | perfect_play, and splitting, which proves the bounds that let the search solve a whole day |
+| The rules | counter, line and game, and rulebook and fairness, which say what a move has to do |
+| What "exact" means | perfect_play, and splitting, which proves the bounds that let the search solve a whole day, and settled, for when no line is urgent |
 | The solvers | solved for one line, heat for its urgency, and position and search for the combined game |
-| The coach | gauges, coach, coaching, history, review |
-| What there is to play | days, openings, lessons, rivals |
+| The coach | gauges, coach, briefing, coaching, history, review |
+| What there is to play | days, openings, lessons, rivals, and golden/, which has the pinned deals and saved game |
 | The page | session and hints have its state, and app and views/ draw it |
 
 It uses Stet's look, icons, dialog, tabs, tooltips, shortcuts and data table. It leaves out extra/undo, since the review and saving need the list of turns anyway, and toasts, since the rival's last move should stay in view. The lessons are buttons and not tabs, since pressing one starts a game.
