@@ -1,4 +1,4 @@
-import test_tabs { css, open_tab, wait }
+import test_tabs { BrowserTab, css, open_tab, wait }
 
 with test_tabs
 
@@ -27,4 +27,25 @@ test "with advice off, nothing points to a line, but turns are still marked" {
   expect tab.count(css(".advised, .suggested, .advice h3")) == 0
   tab.click("Wait")
   expect tab.has_text(css(".mark"), "It cost you")
+}
+
+fn start_day(tab: BrowserTab, day: Int, rival: Str) {
+  tab.click("New game")
+  tab.click(rival)
+  tab.type(css("[inputmode]"), "{day}")
+  tab.click("Start")
+}
+
+test "a threat that's level with the highest gauge isn't called one to ignore" {
+  tab = open_tab("/")
+  start_day(tab, 70, "Gus grabs the biggest tip")
+  tab.click("Swap Ida with Gia")
+  wait(2s)
+  expect tab.texts(css(".urgency")) == ["≈ 2", "≈ 3", "≈ 4", "≈ 4", "≈ 4"]
+  expect tab.texts(css(".advice h3")) == ["Play at the pharmacy"]
+  expect tab.has_text(
+    css(".advice"),
+    "Moving there first is worth about 4, and so is Gus's follow-up at the box office. "
+      + "The gauges can't choose between them.",
+  )
 }
