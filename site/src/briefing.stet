@@ -17,6 +17,11 @@ pub fn brief(history: History, asked_to_solve: Game?) -> Briefing {
       and result.reason.is_true(history.now, result.advice.turn(), history.steps.last()?.turn)
   }
 
+  // An estimate is legal too, and the reason that it gives for a move is just as true.
+  claim history.now.game.after(result.advice.turn()) is not none
+  claim result.advice.turn() is :wait
+    or result.reason.is_true(history.now, result.advice.turn(), history.steps.last()?.turn)
+
   now = history.now
   advice = if asked_to_solve == now.game { work_out(now) } else { estimate(now) }
   Briefing { reason: reason_for(now, advice.turn(), history.last_turn()), advice }

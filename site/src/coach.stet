@@ -6,7 +6,7 @@ import ./line { Move }
 import ./perfect_play { best_lead_in, falls_short, matches_the_game }
 import ./position { Position }
 import ./search { Solution }
-import ./settled { are_settled, owes, waits_or_collects }
+import ./settled { are_settled, is_settled_or_has_a_move, owes, waits_or_collects }
 
 // This is well under a second's work. A whole day usually takes less than a tenth of it.
 const usual_max_steps = 1_000_000
@@ -16,7 +16,7 @@ pub type Advice = estimate(turn: Turn, your_lead: Int) | solved(Solution)
 // What the gauges say the mover should do. It's the method that a player can learn.
 pub fn estimate(position: Position) -> Advice {
   require not position.game.is_over()
-  claim result.label() == "Estimate"
+  claim result.label() == "Estimate" and follows_the_gauges(position, result.turn())
 
   :estimate(ranked_turns(position)[0], position.game.mover.sign() * estimated_lead(position))
 }
@@ -26,7 +26,11 @@ pub fn estimate(position: Position) -> Advice {
 pub fn work_out(position: Position, max_steps: Size = usual_max_steps) -> Advice {
   require not position.game.is_over()
   claim result.label() == "Estimate" or is_exact(result, position.game)
-  claim result.label() == "Estimate" or is_first_choice(position, result.turn())
+  claim if result.label() == "Estimate" {
+    follows_the_gauges(position, result.turn())
+  } else {
+    is_first_choice(position, result.turn())
+  }
 
   solution =
     search.solve(position, ranked_turns(position), max_steps) else return estimate(position)
@@ -38,6 +42,13 @@ pub spec fn is_exact(advice: Advice, game: Game) -> Bool {
   advice.your_lead() == game.mover.sign() * best_lead_in(game) * ticks_per_coin
     and game.after(advice.turn()) is some(next)
     and best_lead_in(next) == -best_lead_in(game)
+}
+
+// It's a legal turn, and the gauges rank no other above it.
+spec fn follows_the_gauges(position: Position, turn: Turn) -> Bool {
+  position.game.after(turn) is not none and every other: Turn {
+    if outranks(position, other, turn) { position.game.after(other) is none }
+  }
 }
 
 // It's a best turn, and none that the gauges rank above it is.
@@ -82,11 +93,23 @@ pub fn threat_after(position: Position, last: Turn?) -> Size? {
 
 pub fn reason_for(position: Position, turn: Turn, last: Turn?) -> Reason {
   claim if is_first_choice(position, turn) { result.is_true(position, turn, last) }
+  claim if follows_the_gauges(position, turn) and turn is not :wait {
+    result.is_true(position, turn, last)
+  }
 
   proof matches_the_game(position.game)
   :act(at, _) = turn else return :waits
   part = position.parts[at]
-  if part.heat.urgency() < urgency_elsewhere(position, at) { return :beats_gauges(at) }
+  if part.heat.urgency() < urgency_elsewhere(position, at) {
+    prove every line in position.game.lines {
+      are_settled([line]) or any move: Move { line.after(position.game.mover, move) is not none }
+    } by {
+      is_settled_or_has_a_move(line, position.game.mover)
+    }
+
+    return :beats_gauges(at)
+  }
+
   if part.is_settled() {
     prove are_settled(position.game.lines)
     proof waits_or_collects(position.game)
@@ -97,17 +120,22 @@ pub fn reason_for(position: Position, turn: Turn, last: Turn?) -> Reason {
   if threat == at { :answers_threat(at) } else { :ignores_threat(at, threat) }
 }
 
-// What each reason states as a fact, when it's shown under the label "Solved".
+// What each reason states as a fact.
 pub spec fn Reason.is_true(self, position: Position, turn: Turn, last: Turn?) -> Bool {
   game = position.game
   match self {
-    :most_urgent(at) => turn.is_in(at) and is_most_urgent(position, at)
+    // A threat never goes unmentioned.
+    :most_urgent(at) => turn.is_in(at)
+      and is_most_urgent(position, at)
+      and every line in 0..game.lines.size { not is_threat(game, last, line) }
     :answers_threat(at) =>
       turn.is_in(at) and is_most_urgent(position, at) and is_threat(game, last, at)
+
+    // The help and the lessons say to ignore a threat when another gauge is higher.
     :ignores_threat(at, threat) => turn.is_in(at)
       and is_most_urgent(position, at)
       and is_threat(game, last, threat)
-      and threat != at
+      and urgency_at(position, threat) < urgency_at(position, at)
 
     // "Every move in a more urgent line ends worse", and there is such a line.
     :beats_gauges(at) => turn.is_in(at)

@@ -16,6 +16,15 @@ pub spec fn are_settled(lines: [Line]) -> Bool {
 // A side would get less than the line is worth to it, if the line closed as it stands.
 pub spec fn owes(line: Line, side: Side) -> Bool { line.lead(side) < first_lead([line], side) }
 
+// Where it matters who moves first, both sides have a move.
+pub proof fn is_settled_or_has_a_move(line: Line, side: Side) {
+  claim are_settled([line]) or any move: Move { line.after(side, move) is not none }
+
+  moving_never_hurts([line], side)
+  moving_never_hurts([line], side.other())
+  is_best_turn([line], side, false, first_lead([line], side))
+}
+
 // Either waiting is a best turn, or a move in a line that owes the mover something is.
 pub proof fn waits_or_collects(game: Game) {
   require are_settled(game.lines)
