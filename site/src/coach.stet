@@ -82,6 +82,7 @@ pub type Reason =
   | most_urgent(at: Size)
   | answers_threat(at: Size)
   | ignores_threat(at: Size, threat: Size)
+  | ties_with_threat(at: Size, threat: Size)
   | beats_gauges(at: Size)
   | collects(at: Size)
   | waits
@@ -117,7 +118,9 @@ pub fn reason_for(position: Position, turn: Turn, last: Turn?) -> Reason {
   }
 
   threat = threat_after(position, last) else return :most_urgent(at)
-  if threat == at { :answers_threat(at) } else { :ignores_threat(at, threat) }
+  if threat == at { return :answers_threat(at) }
+  is_tied = position.parts[threat].heat.urgency() == part.heat.urgency()
+  if is_tied { :ties_with_threat(at, threat) } else { :ignores_threat(at, threat) }
 }
 
 // What each reason states as a fact.
@@ -136,6 +139,13 @@ pub spec fn Reason.is_true(self, position: Position, turn: Turn, last: Turn?) ->
       and is_most_urgent(position, at)
       and is_threat(game, last, threat)
       and urgency_at(position, threat) < urgency_at(position, at)
+
+    // "The gauges can't choose between them."
+    :ties_with_threat(at, threat) => turn.is_in(at)
+      and is_most_urgent(position, at)
+      and is_threat(game, last, threat)
+      and is_most_urgent(position, threat)
+      and threat != at
 
     // "Every move in a more urgent line ends worse", and there is such a line.
     :beats_gauges(at) => turn.is_in(at)

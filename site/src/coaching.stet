@@ -23,6 +23,11 @@ pub fn explain(position: Position, reason: Reason, rival: Str) -> Remark {
       detail: "{rival}'s follow-up at {site(position, threat)} is {worth(position, threat)}. "
         + "Play at {site(position, at)}, where a move is {worth(position, at)}.",
     }
+    :ties_with_threat(at, threat) => Remark {
+      headline: "Play at {site(position, at)}",
+      detail: "Moving there first is {worth(position, at)}, and so is {rival}'s follow-up at "
+        + "{site(position, threat)}. The gauges can't choose between them.",
+    }
     :beats_gauges(at) => Remark {
       headline: "Play at {site(position, at)}",
       detail: "The gauges mislead here. Every move in a more urgent line ends worse.",

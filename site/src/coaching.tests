@@ -60,8 +60,15 @@ fn check_remark(position: Position, last: Turn?) -> Text {
     return if is_alone { "only threat" } else { "answer" }
   }
 
-  expect said.starts_with("Ignore the threat. Gus's follow-up at {the(parts[threat].line.counter)}")
-  expect said.ends_with("Play at {shop}, where a move is {reading}.")
+  (threatened, urgency) = (the(parts[threat].line.counter), parts[threat].heat.urgency())
+  if urgency == part.heat.urgency() {
+    expect said.starts_with("Play at {shop}. Moving there first is {reading}, and so is Gus's")
+    expect said.ends_with("follow-up at {threatened}. The gauges can't choose between them.")
+    return "tie"
+  }
+
+  expect said.starts_with("Ignore the threat. Gus's follow-up at {threatened} is")
+  expect said.ends_with("about {coins(urgency)}. Play at {shop}, where a move is {reading}.")
   "ignore"
 }
 
@@ -84,7 +91,7 @@ test "all that the coach says of a solved game is true, through lessons and whol
 
   for phrase in [
     "Wait", "End the day", "ends worse", "settled", "most urgent", "only threat", "answer",
-    "ignore",
+    "ignore", "tie",
   ] {
     expect checked.has(phrase)
   }
