@@ -49,3 +49,13 @@ test "a threat that's level with the highest gauge isn't called one to ignore" {
       + "The gauges can't choose between them.",
   )
 }
+
+test "an estimate doesn't promise more than going first in every line would give" {
+  tab = open_tab("/")
+  start_day(tab, 903, "Juno answers every threat")
+  tab.click("Swap Dev with Cleo")
+  wait(2s)
+  expect tab.texts(css(".results > :first-child dd")) == ["−3", "+3", "+1", "−1", "−2"]
+  expect tab.texts(css(".advice .certainty")) == ["Estimate"]
+  expect tab.has_text(css(".advice"), "You should finish about 2 behind.")
+}
