@@ -1,4 +1,5 @@
 import ./days { deal }
+import ./helpers { legal_turns }
 import ./notation { line_of }
 
 // The rival has just moved up to second place, and threatens to take the 12 from you. That's now an
@@ -56,5 +57,21 @@ test "after a wait, an estimate ends the day only for a side that gains by it" {
     game = Game([line_of(:bakery, text), line_of(:bakery, text)], :rival)
     position = Position(game).after(:wait) else panic("waiting is allowed")
     expect (estimate(position).turn() is :wait) == is_ended
+  }
+}
+
+test "an estimate lies between going second everywhere and going first everywhere" {
+  set_time_limit(120s)
+  for day in 1..=60 {
+    var position = Position(deal(day)), count = 0
+    while not position.game.is_over() {
+      parts = position.parts
+      least = parts.sum(part => part.moving_second(:you)) * ticks_per_coin
+      most = parts.sum(part => part.moving_first(:you)) * ticks_per_coin
+      expect least <= estimate(position).your_lead() <= most
+      turns = legal_turns(position.game)
+      count += day
+      position = position.after(turns[count % turns.size]) else panic("that turn isn't allowed")
+    }
   }
 }

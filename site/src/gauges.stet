@@ -2,6 +2,7 @@
 import ./game { Turn }
 import ./heat { ticks_per_coin }
 import ./line { Move, move_count }
+import ./perfect_play { first_lead }
 import ./position { Position, most_urgent_first }
 import ./solved { Choice, lists_the_moves }
 
@@ -23,6 +24,10 @@ pub fn urgency_elsewhere(position: Position, skipped: Size) -> Size {
 // the second, and the others count at their fair values. Having the turn after that is worth about
 // half of the third.
 pub fn estimated_lead(position: Position) -> Int {
+  // It's never more than the mover would get by going first in every line.
+  claim result
+    <= position.game.lines.sum(line => first_lead([line], position.game.mover)) * ticks_per_coin
+
   side = position.game.mover
   urgencies = most_urgent_first(position.parts).map(at => position.parts[at].heat.urgency())
   (second, third) = (urgencies.get(1) else 0, urgencies.get(2) else 0)
