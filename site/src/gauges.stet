@@ -31,7 +31,10 @@ pub fn estimated_lead(position: Position) -> Int {
   side = position.game.mover
   urgencies = most_urgent_first(position.parts).map(at => position.parts[at].heat.urgency())
   (second, third) = (urgencies.get(1) else 0, urgencies.get(2) else 0)
-  position.parts.sum(part => part.heat.lead(side, side, second)) + third / 2
+  guess = position.parts.sum(part => part.heat.lead(side, side, second)) + third / 2
+
+  // A fair value already counts on any forcing move, so the bonus for the turn can overshoot.
+  min(guess, position.parts.sum(part => part.moving_first(side)) * ticks_per_coin)
 }
 
 // Every turn that the mover may take, with the most promising first.
