@@ -128,6 +128,19 @@ test "the keys do what the help says, and do nothing while it's open" {
   expect tab.is_disabled("Undo")
 }
 
+test "holding U takes back one turn, and not the whole game" {
+  tab = open_tab("/")
+  for label in ["Advance to serve Ada", "Advance to serve Gia and Hal"] {
+    tab.click(label)
+    wait(2s)
+  }
+
+  tab.key_down("u")
+  tab.key_repeat("u")
+  tab.key_up("u")
+  expect tab.texts(css(".scores dd")) == ["13", "0"]
+}
+
 test "the page survives random use" {
   set_time_limit(120s)
   tab = open_tab("/")
