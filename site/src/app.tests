@@ -141,6 +141,26 @@ test "holding U takes back one turn, and not the whole game" {
   expect tab.texts(css(".scores dd")) == ["13", "0"]
 }
 
+test "a key that's held down does just what one press does" {
+  set_time_limit(120s)
+  keys = each(all_commands).keys
+  (pressing, holding) = (open_tab("/"), open_tab("/", browser: "other"))
+  for label in ["Advance to serve Ada", "Advance to serve Gia and Hal"] {
+    for tab in [pressing, holding] { tab.click(label) }
+    wait(2s)
+  }
+
+  pressing.press(keys)
+  holding.key_down(keys)
+  for _ in 0..3 {
+    wait(2s)
+    holding.key_repeat(keys)
+  }
+
+  holding.key_up(keys)
+  expect holding.texts(css("main")) == pressing.texts(css("main"))
+}
+
 test "the page survives random use" {
   set_time_limit(120s)
   tab = open_tab("/")
