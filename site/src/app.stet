@@ -19,7 +19,11 @@ view Page() {
 
   <div
     class="page light"
-    on.keydown={if @listener.press(event, all_commands) is some(chosen) { run(chosen) }}
+    on.keydown={
+      // There's no redo, so a key that's held mustn't run through the whole game.
+      if event.repeat { return }
+      if @listener.press(event, all_commands) is some(chosen) { run(chosen) }
+    }
   >
     <Masthead/>
     <main class="table-top">
