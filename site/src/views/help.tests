@@ -7,3 +7,24 @@ test "the help says what the suitcases on a sign mean" {
   tab.press_in("How to play", "enter")
   expect tab.has_text(css(".help"), "Until it's used, it stands by the counter's name")
 }
+
+// Each tooltip that the keyboard can't reach, and the words that stand in for it in the help.
+const explained: List<(Text, Text)> = [
+  ("Roughly how many coins it's worth to move here first", "what it's worth to move there first"),
+  (
+    "Your final lead in this line, if it's played perfectly and by itself",
+    "final lead in a line, if you both play it perfectly and by itself",
+  ),
+  ("You still have a bag", "stands by the counter's name, in its side's color"),
+  ("Your rival still has a bag", "stands by the counter's name, in its side's color"),
+]
+
+test "every tooltip is on a button, or else the help says the same" {
+  tab = open_tab("/")
+  if each(false, true) { tab.click("Lessons") }
+  unreachable = "[data-tip]:not(button)"
+  expect tab.count(css(unreachable))
+    == explained.sum(((tip, _)) => tab.count(css("{unreachable}[data-tip=\"{tip}\"]")))
+  tab.click("How to play")
+  for (_, words) in explained { expect tab.has_text(css(".help"), words) }
+}
