@@ -25,7 +25,10 @@ pub view Help(on.close) {
       <li>
         <b>"Swap"</b>" a client with someone ahead. That uses up one of the client's excuses."
       </li>
-      <li><b>"Leave a bag"</b>" to mark a place. You each have one for every line."</li>
+      <li>
+        <b>"Leave a bag"</b>" to mark a place. You each have one for every line. "
+        "Until it's used, it stands by the counter's name, in its side's color."
+      </li>
     </ul>
     <p>
       "Each counter does these its own way, as its sign says, and treats you both alike. When "
