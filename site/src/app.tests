@@ -168,6 +168,17 @@ test "the page survives random use" {
   expect tab.count(css(".scores dd")) == 2
 }
 
+test "a long day's number doesn't push New game off a phone" {
+  tab = open_tab("/")
+  tab.resize(360, 740)
+  tab.click("New game")
+  tab.type(css("[inputmode]"), "202701081213")
+  tab.click("Start")
+  tab.click("Lessons")
+  button = tab.bounding_box("New game")
+  expect button.x + button.width <= 360.0
+}
+
 test "the page fits a phone, even with the longest name" {
   tab = open_tab("/")
   tab.resize(360, 740)
