@@ -190,3 +190,21 @@ test "the page fits a phone, even with the longest name" {
   expect not tab.overflows_horizontally(css("html"))
     and not tab.overflows_horizontally(css(".scoreboard"))
 }
+
+// Each width but the first is the narrowest that has its layout.
+test "every screen fits every layout, even on the last day that there is" {
+  set_time_limit(120s)
+  tab = open_tab("/")
+  tab.click("New game")
+  tab.click("Prudence solves the game")
+  tab.type(css("[inputmode]"), "{Int.max_value()}")
+  for label in ["Start", "How to play", "Got it", "Lessons", "Wait", "Receipts"] {
+    tab.click(label)
+    wait(2s)
+    for width in [320, 481, 833, 1185] {
+      tab.resize(width, 740)
+      expect (label, width, tab.overflows_horizontally(css("html, dialog")))
+        == (label, width, false)
+    }
+  }
+}
