@@ -32,6 +32,7 @@ h2, h3 { font-family: var(--font-heading) }
 .masthead { display: flex; flex-wrap: wrap; align-items: center; gap: .3rem .8rem; margin-bottom: .7rem }
 .masthead h1 { margin: 0; font-size: 1.7rem }
 .masthead p { margin: 0 auto 0 0; color: var(--faint) }
+.masthead .controls { flex-wrap: wrap }
 
 .table-top { display: grid; grid-template-columns: minmax(0, 1fr) 19.5rem; gap: .7rem; align-items: start }
 .street, .sidebar { display: grid; grid-template-columns: minmax(0, 1fr); gap: .55rem }

@@ -203,8 +203,7 @@ test "every screen fits every layout, even on the last day that there is" {
     wait(2s)
     for width in [320, 481, 833, 1185] {
       tab.resize(width, 740)
-      expect (label, width, tab.overflows_horizontally(css("html, dialog")))
-        == (label, width, false)
+      expect not tab.overflows_horizontally(css("html, .scoreboard, dialog, .receipts div"))
     }
   }
 }
