@@ -39,7 +39,9 @@ pub fn work_out(position: Position, max_steps: Size = usual_max_steps) -> Advice
 
 // The forecast is the result of perfect play, and the turn is a legal one that achieves it.
 pub spec fn is_exact(advice: Advice, game: Game) -> Bool {
-  advice.your_lead() == game.mover.sign() * best_lead_in(game) * ticks_per_coin
+  // This doesn't use `Side.sign`, since the code does, and a slip there would change both.
+  yours = if game.mover is :you { best_lead_in(game) } else { -best_lead_in(game) }
+  advice.your_lead() == yours * ticks_per_coin
     and game.after(advice.turn()) is some(next)
     and best_lead_in(next) == -best_lead_in(game)
 }

@@ -40,8 +40,10 @@ pub fn Game.after(self, turn: Turn) -> Game? {
       and every at, line in @lines { next.lines[at].follows(line) }
   }
 
+  // A wait moves nobody, even when it brings closing time.
   claim if turn is :wait and result is some(next) {
-    if @other_waited { next.is_over() } else { next.lines == @lines }
+    (if @other_waited { next.is_over() } else { next.lines == @lines })
+      and every at, line in @lines { next.lines[at].people == line.people }
   }
 
   // Every legal turn is accepted and brings the end nearer, so everyone does get served.

@@ -128,11 +128,13 @@ pub proof fn moving_never_hurts(lines: [Line], side: Side) {
 }
 
 // The definition above is about the very game that the page plays. At the end the best lead is the
-// difference in the scores, and before that it's the most that any legal turn leads to.
+// difference in the scores, which says who has won, and before that it's the most that any legal
+// turn leads to.
 pub proof fn matches_the_game(game: Game) {
   spec best = best_lead_in(game)
   claim if game.is_over() {
     best == game.score(game.mover) - game.score(game.mover.other())
+      and game.your_lead() == if game.mover is :you { best } else { -best }
   }
 
   claim every turn: Turn {
