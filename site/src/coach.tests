@@ -75,3 +75,10 @@ test "an estimate lies between going second everywhere and going first everywher
     }
   }
 }
+
+// The first 25,000 days have nine deals that start by needing over 100,000 steps. These are four.
+test "the hardest days are solved with most of the budget to spare" {
+  set_time_limit(120s)
+  position = Position(deal(each(143, 382, 1786, 3383)))
+  expect work_out(position, max_steps: usual_max_steps / 3).label() == "Solved"
+}
