@@ -41,7 +41,8 @@ pub view Help(on.close) {
         <b>"Go 1st"</b>
         " and "
         <b>"Go 2nd"</b>
-        " are your exact final lead in a line, if you both play it perfectly and by itself."
+        " are your exact final lead in a line, if you both play it perfectly and by itself. "
+        "They suppose that nobody has just waited, so if you wait, you may get less."
       </li>
       <li>
         <b>"Urgency"</b>" estimates what it's worth to move there first, counting the follow-ups."

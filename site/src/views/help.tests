@@ -1,4 +1,4 @@
-import test_tabs { css, open_tab }
+import test_tabs { css, open_tab, wait }
 
 with test_tabs
 
@@ -27,4 +27,20 @@ test "every tooltip is on a button, or else the help says the same" {
     == explained.sum(((tip, _)) => tab.count(css("{unreachable}[data-tip=\"{tip}\"]")))
   tab.click("How to play")
   for (_, words) in explained { expect tab.has_text(css(".help"), words) }
+}
+
+test "waiting can get you less than Go 2nd, and the help warns of it" {
+  tab = open_tab("/")
+  tab.click("New game")
+  tab.type(css("[inputmode]"), "2")
+  tab.click("Start")
+  tab.click("Leave a bag by Otto")
+  wait(2s)
+  tab.click("Wait")
+  result = css(".pharmacy .results > :last-child")
+  expect tab.texts(result) == ["Go 2nd −6"]
+  wait(2s)
+  expect tab.texts(result) == ["Final −12"]
+  tab.click("How to play")
+  expect tab.has_text(css(".help"), "so if you wait, you may get less")
 }
