@@ -33,7 +33,7 @@ pub view NewGame(on.close) {
       <label>
         "Day"
         <input inputmode="numeric" value={edit @day}/>
-        <small>"Each number deals its own five lines, so a friend can play the same day."</small>
+        <small>"A number always deals the same five lines, so a friend can play your day."</small>
       </label>
       <footer>
         <button type="button" on.click={on.close()}>"Cancel"</button>
