@@ -1,7 +1,9 @@
 // All that the coach has to say about the game as it stands.
 import ./coach { Advice, Reason, estimate, is_exact, reason_for, work_out }
 import ./game { Game }
+import ./heat { ticks_per_coin }
 import ./history { History }
+import ./perfect_play { first_lead }
 
 // Only `brief` can make one, so a reason always goes with its own advice.
 pub type Briefing { pub readonly advice: Advice, pub readonly reason: Reason }
@@ -21,6 +23,12 @@ pub fn brief(history: History, asked_to_solve: Game?) -> Briefing {
   claim history.now.game.after(result.advice.turn()) is not none
   claim result.advice.turn() is :wait
     or result.reason.is_true(history.now, result.advice.turn(), history.steps.last()?.turn)
+
+  // Nor does it promise you more than going first in every line would give.
+  claim if result.advice.label() == "Estimate" and history.now.game.mover is :you {
+    result.advice.your_lead()
+      <= history.now.game.lines.sum(line => first_lead([line], :you)) * ticks_per_coin
+  }
 
   now = history.now
   advice = if asked_to_solve == now.game { work_out(now) } else { estimate(now) }
