@@ -8,9 +8,16 @@ A game in a web page, drawn in HTML and SVG. You and a rival hold places for cli
 
 It's written in Stet, whose pages are experimental. It has only been tried in Chromium.
 
+## Questions for the owner
+
+- **Should Go 1st and Go 2nd follow a wait?** They suppose that nobody has just waited, as the help says. So after your own wait, the rival may end the day and leave you less than Go 2nd. On day 2, leave a bag by Otto and then wait: the pharmacy quotes −6 and ends on −12. They could count the wait, but then a move in one line would change the figures beside another.
+- **Should a game that you leave be kept?** New game, Next day, Retry and Undo drop turns without asking, and there's no redo. A lesson that's under way is dropped by a reload or by leaving it. The page could ask first, or keep them.
+- **Should a save have a version now?** It has a day's number, a rival and the turns. Tests stop the deals from changing by accident, but a deliberate new deal or rule has to add a version first. Otherwise an old save would replay as another game, and be cut short without a word at its first turn that isn't allowed.
+- **May two days be the same?** Day 115 deals the same lines as day 45, and the first 25,000 days have about 9,600 different deals. Changing that would need the version above.
+
 ## How to play
 
-Each place has a tip, which goes to the side whose client is served there. Whoever collects more wins. On your turn, press a button under a line, or wait. Pointing at a button previews its move.
+Each place has a tip, which goes to the side whose client is served there. Whoever collects more wins. On your turn, press a button under a line, or wait. Pointing at a button previews its move. A key that's held down acts once.
 
 | | Advance serves | Swap, for one excuse, with | Your one bag there |
 |-|-|-|-|
@@ -24,7 +31,7 @@ When nobody in a line has an excuse left, they're all served. Two waits in a row
 
 - **Go 1st** and **Go 2nd** are your final lead in a line that's played perfectly and by itself, with waiting allowed. They suppose that nobody has just waited.
 - **Urgency** estimates the worth of moving there first. It's the line's temperature, from combinatorial game theory, and the close-up draws its thermograph.
-- **The coach** advises from the gauges, since that's the method that you can learn, and calls this an estimate. Press *Solve it exactly* and it searches the combined game. It also marks each turn that you take.
+- **The coach** advises from the gauges, since that's the method that you can learn, and calls this an estimate. Press *Solve it exactly* and it searches the combined game. It says to ignore a threat only if another gauge is higher. It also marks each turn that you take.
 - There are five **lessons**, four **rivals** and numbered **days**. The browser keeps the day's game and the lessons that you've passed, and its tabs share them. A lesson that's under way isn't kept.
 
 ## The rules that it keeps
@@ -32,11 +39,12 @@ When nobody in a line has an excuse left, they're all served. Two waits in a row
 These are proved, for calls that return. It isn't proved that the code never panics.
 
 - **Each counter's moves are those in the table.** A move is accepted just when its counter allows it, and serves, swaps or marks just whom that counter says. The last excuse closes the line (`follows_the_rulebook`). With the sides exchanged, the other side has the same moves, to the same effect (`treats_both_sides_alike`). The proof starts from rulebook.stet, which was written by hand from the table, so change the two together.
-- **A move in one line never changes another** (`Game.after`). Closing time is not a move, and closes all five.
-- **Each client is served and scored once.** No turn adds or loses a person, changes whose client they are, or takes back a service. A score is one tip for each of that side's served clients. Every game ends, and only when everyone has been served (`Game.after`, `Game.score`, `pays_once`).
+- **A move in one line never changes another** (`Game.after`). Closing time is not a move. It closes all five, with everyone where they stand.
+- **Each client is served and scored once.** No turn adds or loses a person, changes whose client they are, or takes back a service. A score is one tip for each of that side's served clients. Every game ends, and only when everyone has been served. The lead that names the winner is the difference in the scores (`Game.after`, `Game.score`, `pays_once`, `matches_the_game`).
 - **Each line's results for moving first and second are exact.** They equal plain minimax over the game's own moves and scores, and belong to the line as it now stands (`Solved`, `Position`, `matches_the_game`). Its urgency is 0 just when the two results are the same.
 - **Advice about the combined game is labeled "Estimate" unless it's solved.** With any other label, its forecast is the result of perfect play, and its turn is a legal one that achieves that (`estimate`, `work_out`). That's for the game as it now stands, whichever game you asked to have solved (`brief`).
-- **The reason for solved advice is true** (`brief`, `Reason.is_true`). That covers "no line is more urgent", "Every move in a more urgent line ends worse", "Every line is settled, but that one needs a move" and "There's nothing to gain by moving". "More urgent" means a higher reading on its gauge.
+- **An estimate's turn is legal, and its forecast is never more than the Go 1st results add up to** (`brief`).
+- **The coach's reason is true,** for all solved advice and for an estimate that names a move (`brief`, `Reason.is_true`). That covers "no line is more urgent", "Ignore the threat", which needs a more urgent line, "The gauges can't choose", "Every move in a more urgent line ends worse", "Every line is settled, but that one needs a move" and "There's nothing to gain by moving". That a more urgent line has a higher reading, once it's rounded for the gauge, is tested in every position that a day can reach.
 - **A mark is exact.** It gives what a turn cost with perfect play from then on, and a turn that would have cost nothing (`Step`).
 - **Undo and retry bring back the earlier game,** with its turns and marks. Undo goes to just before your last turn, whether or not the rival has answered (`History.undo`, `undo_restores`, `retry_restores`).
 - **Replaying a game's turns from the same start gives the same game.** A replay stops at the first turn that isn't allowed, and no sooner (`replays_as_it_was`, `replay`).
@@ -46,9 +54,10 @@ These are only tested.
 
 - That the page gives the coach the game that's on the screen. hints.stet has a claim that's tested after each event of a page test, and hints.tests drives two tabs beside a model, through turns, undos, retries, lessons, new games and reloads.
 - That a day's number deals the same lines as it did when a game was saved. Days 1 to 500 and four large ones are pinned, which takes in every opening, and so is one whole saved game. A save has no version, so a new deal or rule would need one.
-- How high an urgency is, and the estimated forecasts.
-- That each reason is put into the right sentence, and the reasons that come with an estimate.
-- That the search finishes within its budget. If it doesn't, the advice stays an estimate and the turn isn't marked.
+- How high an urgency is, and how near an estimated forecast comes.
+- That each reason is put into the right sentence, and that an estimate says to wait when it should.
+- That no rival waits when that would make a Go 1st too low.
+- That *Solve it exactly* gives solved advice, and that turns get marks. The claims would allow a coach that never solved anything. The hardest days that were found take under a third of the search's budget. If it ran out, the advice would stay an estimate and the turn wouldn't be marked.
 - All that the page shows, including that it draws the proved figures and labels in the right places, and each counter's sign.
 - That the buttons and keys undo, retry and save, and that no day or lesson has a counter twice.
 - The rivals, the fairness of the deals, and the lessons.
