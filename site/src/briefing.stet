@@ -24,7 +24,7 @@ pub fn brief(history: History, asked_to_solve: Game?) -> Briefing {
   claim result.advice.turn() is :wait
     or result.reason.is_true(history.now, result.advice.turn(), history.steps.last()?.turn)
 
-  // Nor does it promise you more than going first in every line would give.
+  // An estimate never promises you more than going first in every line would give.
   claim if result.advice.label() == "Estimate" and history.now.game.mover is :you {
     result.advice.your_lead()
       <= history.now.game.lines.sum(line => first_lead([line], :you)) * ticks_per_coin

@@ -104,6 +104,7 @@ pub fn reason_for(position: Position, turn: Turn, last: Turn?) -> Reason {
   :act(at, _) = turn else return :waits
   part = position.parts[at]
   if part.heat.urgency() < urgency_elsewhere(position, at) {
+    // The more urgent line has a move, so an estimate never gets here.
     prove every line in position.game.lines {
       are_settled([line]) or any move: Move { line.after(position.game.mover, move) is not none }
     } by {
@@ -129,7 +130,7 @@ pub fn reason_for(position: Position, turn: Turn, last: Turn?) -> Reason {
 pub spec fn Reason.is_true(self, position: Position, turn: Turn, last: Turn?) -> Bool {
   game = position.game
   match self {
-    // A threat never goes unmentioned.
+    // If there were a threat, one of the next three would have to speak of it.
     :most_urgent(at) => turn.is_in(at)
       and is_most_urgent(position, at)
       and every line in 0..game.lines.size { not is_threat(game, last, line) }

@@ -44,6 +44,7 @@ pub fn receipts(game: Game, rival: Str) -> List<Receipt> {
       any earlier in game.lines[..done] { receipt.is_from(earlier, rival) }
     }
 
+    // Nobody in an earlier line has been missed.
     invariant every earlier in game.lines[..done] {
       miss_nobody(found, earlier, earlier.served, rival)
     }

@@ -20,7 +20,6 @@ pub spec fn owes(line: Line, side: Side) -> Bool { line.lead(side) < first_lead(
 pub proof fn is_settled_or_has_a_move(line: Line, side: Side) {
   claim are_settled([line]) or any move: Move { line.after(side, move) is not none }
 
-  moving_never_hurts([line], side)
   moving_never_hurts([line], side.other())
   is_best_turn([line], side, false, first_lead([line], side))
 }
