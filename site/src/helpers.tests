@@ -1,3 +1,4 @@
+import test_tabs { BrowserTab, css, wait }
 import ./counter { Counter }
 import ./game { Game, Turn }
 import ./line { Line, Person, move_count, move_numbered }
@@ -53,4 +54,19 @@ pub fn brute_force(game: Game) -> Int {
 
   leads = all_turns(game).filter_map(turn => game.after(turn)).map(next => -brute_force(next))
   leads.max() else panic("waiting is always allowed")
+}
+
+pub fn start_day(tab: BrowserTab, day: Int, rival: Str = "Juno answers every threat") {
+  tab.click("New game")
+  tab.click(rival)
+  tab.type(css("[inputmode]"), "{day}")
+  tab.click("Start")
+}
+
+// Presses each button, and lets the rival answer.
+pub fn take_turns(tab: BrowserTab, labels: [Str]) {
+  for label in labels {
+    tab.click(label)
+    wait(2s)
+  }
 }

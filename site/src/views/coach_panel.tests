@@ -1,4 +1,5 @@
-import test_tabs { BrowserTab, css, open_tab, wait }
+import test_tabs { css, open_tab, wait }
+import ../helpers { start_day }
 
 with test_tabs
 
@@ -29,16 +30,9 @@ test "with advice off, nothing points to a line, but turns are still marked" {
   expect tab.has_text(css(".mark"), "It cost you")
 }
 
-fn start_day(tab: BrowserTab, day: Int, rival: Str) {
-  tab.click("New game")
-  tab.click(rival)
-  tab.type(css("[inputmode]"), "{day}")
-  tab.click("Start")
-}
-
 test "a threat that's level with the highest gauge isn't called one to ignore" {
   tab = open_tab("/")
-  start_day(tab, 70, "Gus grabs the biggest tip")
+  start_day(tab, 70, rival: "Gus grabs the biggest tip")
   tab.click("Swap Ida with Gia")
   wait(2s)
   expect tab.texts(css(".urgency")) == ["≈ 2", "≈ 3", "≈ 4", "≈ 4", "≈ 4"]
@@ -52,7 +46,7 @@ test "a threat that's level with the highest gauge isn't called one to ignore" {
 
 test "an estimate doesn't promise more than going first in every line would give" {
   tab = open_tab("/")
-  start_day(tab, 903, "Juno answers every threat")
+  start_day(tab, 903)
   tab.click("Swap Dev with Cleo")
   wait(2s)
   expect tab.texts(css(".results > :first-child dd")) == ["−3", "+3", "+1", "−1", "−2"]
