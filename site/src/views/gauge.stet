@@ -1,4 +1,5 @@
 // A line's urgency dial, and its exact results for moving first and second.
+import ../closing { note_for }
 import ../heat { ticks_per_coin }
 import ../line { Move }
 import ../solved { Solved }
@@ -51,7 +52,10 @@ pub view Gauge(part: Frozen<Solved>, preview: Move?) {
         }
       </p>
       <small>
-        if part.is_settled() { "no hurry" } else { "urgency" }
+        match note_for(part) {
+          :urgency => "urgency"
+          :no_hurry => "no hurry"
+        }
       </small>
     </div>
     <div data-tip="Your final lead in this line, if it's played perfectly and by itself">
