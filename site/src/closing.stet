@@ -1,16 +1,30 @@
 // What's at stake at closing time, when everyone is served where they stand.
 import ./line { Line }
+import ./perfect_play { move_reaches }
 import ./position { Position }
+import ./settled { are_settled }
 import ./solved { Solved }
 
-// What a gauge says under its dial.
-pub type Note = urgency | no_hurry
+// What a gauge says under its dial. A settled line ends the same way whoever moves first, but only
+// if it's played out, so it may still have coins for you to collect.
+pub type Note = urgency | no_hurry | collect(coins: Int)
 
 pub fn note_for(part: Solved) -> Note {
   // "No hurry" is only said of a line that would pay you its figure if it closed now.
   claim if result is :no_hurry { paid_lead(part.line.closed()) >= final_or_second(part) }
 
-  if part.is_settled() { :no_hurry } else { :urgency }
+  // "Collect" gives just what closing would cost you, and a move of yours there can save it all.
+  claim if result is :collect(coins) {
+    0 < coins == part.moving_second(:you) - paid_lead(part.line.closed())
+      and not part.line.is_closed()
+      and move_reaches([part.line], :you, part.moving_second(:you))
+  }
+
+  claim (result is :urgency) == not are_settled([part.line])
+
+  if not part.is_settled() { return :urgency }
+  uncollected = part.moving_second(:you) - part.line.lead(:you)
+  if uncollected > 0 { :collect(uncollected) } else { :no_hurry }
 }
 
 // When every gauge says "no hurry", ending the day pays at least what the gauges add up to.

@@ -24,6 +24,18 @@ test "a settled line that still needs a move doesn't say that there's no hurry" 
   expect tab.texts(css(".scores dd")) == ["72", "51"]
   expect tab.texts(css(".urgency")) == ["Closed", "Settled", "Closed", "Settled", "Settled"]
   expect notes(tab) == ["no hurry", "no hurry", "no hurry", "no hurry", "collect 5"]
+  expect tab.texts(css(".collect")) == ["collect 5"]
   tab.click("End day")
   expect tab.texts(css(".scores dd")) == ["85", "86"]
+}
+
+test "the close-up says that a line needs a move just while its gauge says to collect" {
+  set_time_limit(120s)
+  tab = late_on_day_27()
+  settled: Text = "Played well, this line ends the same way whoever goes first."
+  tab.click("Station close-up")
+  expect tab.texts(css(".close-up p"))
+    == ["{settled} But it still needs a move: you have 5 to collect here before the day ends."]
+  take_turns(tab, ["Swap Eli with Dot"])
+  expect tab.texts(css(".close-up h2, .close-up p")) == ["Station", settled]
 }

@@ -1,11 +1,13 @@
 // Draws one line's thermograph, on its side, to show where its gauge's reading comes from.
 import icons { Icon }
 import widgets/tabs
+import ../closing { note_for }
 import ../gauges { urgency_elsewhere }
 import ../heat { Heat, ticks_per_coin }
 import ../position { Position }
 import ../side { Side }
 import ../signs { title_of }
+import ../solved { Solved }
 import ../words { coins, signed_coins }
 import ./scene { emblem_of }
 
@@ -40,16 +42,22 @@ pub view CloseUp(position: Position, chosen: Size, on.select: Size) {
     </header>
     <tabs.Panel id="close-up">
       <Thermograph heat={part.heat} elsewhere={urgency_elsewhere(position, at)}/>
-      <p class="muted">{caption(part.heat)}</p>
+      <p class="muted">{caption(part)}</p>
     </tabs.Panel>
   </section>
 }
 
-fn caption(heat: Heat) -> Text {
-  if heat.urgency() == 0 {
-    return "Played well, this line ends the same way whoever goes first."
+fn caption(part: Solved) -> Text {
+  settled = "Played well, this line ends the same way whoever goes first."
+  match note_for(part) {
+    :urgency => contested_caption(part.heat)
+    :no_hurry => settled
+    :collect(amount) =>
+      "{settled} But it still needs a move: you have {amount} to collect here before the day ends."
   }
+}
 
+fn contested_caption(heat: Heat) -> Text {
   reading = "Going first here pays until a move elsewhere is worth about {coins(heat.urgency())}."
   is_flat = Side.all.any(starter => heat.lead(:you, starter, 0) == heat.lead(:you, starter, 1))
   if not is_flat { return reading }

@@ -25,6 +25,9 @@ small { display: block; color: var(--faint); font-size: .7rem; line-height: 1.2 
 .urgency { margin: 0; font: 700 1.2rem/1.5rem var(--font-heading); white-space: nowrap }
 .settled .urgency { color: var(--faint) }
 
+/* The shadow pads the badge without taking up room, so nothing moves when it appears. */
+.collect { border-radius: 1rem; background: var(--hot); box-shadow: 0 0 0 2px var(--hot); color: white; font-weight: 700; white-space: nowrap }
+
 .results { display: block; margin: 0 }
 .results div { display: flex; align-items: baseline; justify-content: space-between; padding: .15rem 0 }
 .results div + div { border-top: 1px solid var(--edge) }

@@ -15,7 +15,7 @@ fn needle_degrees(urgency: Size) -> F64 {
 
 // With a `preview`, a second needle shows how urgent the line would be after that move of yours.
 pub view Gauge(part: Frozen<Solved>, preview: Move?) {
-  urgency = part.heat.urgency()
+  (urgency, note) = (part.heat.urgency(), note_for(part))
   previewed = part.choices.you
     .first_where(choice => choice.move == preview)
     .map(choice => choice.next.heat.urgency())
@@ -51,10 +51,11 @@ pub view Gauge(part: Frozen<Solved>, preview: Move?) {
           "≈ {coins(urgency)}"
         }
       </p>
-      <small>
-        match note_for(part) {
+      <small class.collect={note is :collect(_)}>
+        match note {
           :urgency => "urgency"
           :no_hurry => "no hurry"
+          :collect(amount) => "collect {amount}"
         }
       </small>
     </div>
