@@ -1,11 +1,11 @@
 .gauge {
   display: grid;
-  grid-template-columns: 5.4rem 4.9rem;
+  grid-template-columns: minmax(0, 5.4rem) 6.3rem;
   justify-content: center;
   align-content: center;
   align-items: end;
   gap: .45rem;
-  padding: .3rem 0;
+  padding: .3rem;
   text-align: center;
 }
 
@@ -25,11 +25,26 @@ small { display: block; color: var(--faint); font-size: .7rem; line-height: 1.2 
 .urgency { margin: 0; font: 700 1.2rem/1.5rem var(--font-heading); white-space: nowrap }
 .settled .urgency { color: var(--faint) }
 
-/* The shadow pads the badge without taking up room, so nothing moves when it appears. */
-.collect { border-radius: 1rem; background: var(--hot); box-shadow: 0 0 0 2px var(--hot); color: white; font-weight: 700; white-space: nowrap }
+/* The shadow thickens the badge without taking up room, so nothing moves when it appears. */
+.collect {
+  width: max-content;
+  margin-inline: auto;
+  padding-inline: .25rem;
+  border-radius: 1rem;
+  background: var(--hot);
+  box-shadow: 0 0 0 2px var(--hot);
+  color: white;
+  font-weight: 700;
+}
 
 .results { display: block; margin: 0 }
-.results div { display: flex; align-items: baseline; justify-content: space-between; padding: .15rem 0 }
+.results div { display: flex; align-items: baseline; justify-content: space-between; line-height: 1.5rem }
 .results div + div { border-top: 1px solid var(--edge) }
 dt { color: var(--faint); font-size: .74rem; white-space: nowrap }
 dd { margin: 0; color: var(--side, var(--ink)); font-size: 1.05rem; font-weight: 700 }
+
+/* The dial gives up room to the figures on a small phone. */
+@media (max-width: 30rem) {
+  .gauge { gap: .3rem; padding-left: 0 }
+  .urgency { font-size: .95rem }
+}

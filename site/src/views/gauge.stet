@@ -1,4 +1,4 @@
-// A line's urgency dial, and its exact results for moving first and second.
+// A line's urgency dial, and its exact results for moving first, moving second and closing now.
 import ../closing { note_for }
 import ../heat { ticks_per_coin }
 import ../line { Move }
@@ -8,6 +8,9 @@ import ../words { coins, signed }
 // The needle stops at this many coins, though the number below it doesn't.
 const full_scale = 10
 const bands = 5
+
+const urgency_tip = "Roughly how many coins it's worth to move here first"
+const collect_tip = "How many coins you'd miss here if the day ended now"
 
 fn needle_degrees(urgency: Size) -> F64 {
   180.0 * min(F64(urgency) / F64(full_scale * ticks_per_coin), 1.0)
@@ -21,7 +24,7 @@ pub view Gauge(part: Frozen<Solved>, preview: Move?) {
     .map(choice => choice.next.heat.urgency())
 
   <div class="gauge" class.settled={part.is_settled()}>
-    <div data-tip="Roughly how many coins it's worth to move here first">
+    <div data-tip={if note is :collect(_) { collect_tip } else { urgency_tip }}>
       <svg viewBox="-46 -44 92 50" aria-hidden="true">
         for band in 0..bands {
           <path
@@ -66,6 +69,9 @@ pub view Gauge(part: Frozen<Solved>, preview: Move?) {
         } else {
           <div><dt>"Go 1st"</dt><Lead lead={part.moving_first(:you)}/></div>
           <div><dt>"Go 2nd"</dt><Lead lead={part.moving_second(:you)}/></div>
+          <div data-tip="Your final lead in this line, if everyone were served where they stand">
+            <dt>"As it stands"</dt><Lead lead={part.line.lead(:you)}/>
+          </div>
         }
       </dl>
       <small>"exact lead"</small>

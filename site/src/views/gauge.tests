@@ -1,4 +1,5 @@
 import test_tabs { css, open_tab }
+import ../helpers { start_day, take_turns }
 
 with test_tabs
 
@@ -6,7 +7,7 @@ with test_tabs
 test "each line quotes its own results and urgency" {
   tab = open_tab("/")
   expect tab.texts(css(".results dd"))
-    == ["−2", "−6", "−1", "−3", "0", "−5", "+3", "−3", "+18", "+10"]
+    == ["−2", "−6", "−2", "−1", "−3", "−3", "0", "−5", "−3", "+3", "−3", "+3", "+18", "+10", "+12"]
   expect tab.texts(css(".urgency")) == ["≈ 2", "≈ 7", "≈ 3.5", "≈ 5", "≈ 4.5"]
   expect tab.attribute(css(".pharmacy .needle"), "style") == "rotate: 63deg;"
 }
@@ -17,5 +18,37 @@ test "a gauge previews a move, and then follows it" {
   expect tab.texts(css(".pharmacy .urgency")) == ["3.5 → 7.3"]
   tab.click("Swap Raj with Otto")
   expect tab.texts(css(".urgency")) == ["≈ 2", "≈ 7", "≈ 7.3", "≈ 5", "≈ 4.5"]
-  expect tab.texts(css(".pharmacy .results dd")) == ["+12", "0"]
+  expect tab.texts(css(".pharmacy .results dd")) == ["+12", "0", "+1"]
+}
+
+test "a settled line says no hurry when it's the rival who has something to collect" {
+  tab = open_tab("/")
+  start_day(tab, 28)
+  take_turns(tab, ["Advance to serve Ada"])
+  expect tab.has_text(css(".news"), "Juno left a bag by Eve")
+  expect tab.texts(css(".bakery .gauge :is(p, small, dt, dd)")).join(" ")
+    == "Settled no hurry Go 1st 0 Go 2nd 0 As it stands +2 exact lead"
+}
+
+test "a line that isn't settled shows its urgency, however low it stands" {
+  tab = open_tab("/")
+  start_day(tab, 35)
+  expect tab.texts(css(".box_office .results dd")) == ["−5", "−9", "−17"]
+  expect tab.texts(css(".box_office .urgency"))[0].starts_with("≈ ")
+  expect tab.texts(css(".box_office .urgency + small")) == ["urgency"]
+}
+
+test "a gauge that says to collect fits every layout, as does a preview" {
+  set_time_limit(120s)
+  tab = open_tab("/")
+  start_day(tab, 2)
+  take_turns(tab, ["Leave a bag by Otto"])
+  for width in [320, 481, 833, 1185] {
+    tab.resize(width, 740)
+    tab.focus("Swap Bea with Abe")
+    expect tab.texts(css(".collect")) == ["collect 6"]
+      and tab.has_text(css(".station .urgency"), "→")
+    expect not tab.overflows_horizontally(css("html, .gauge, .gauge div, .urgency"))
+    expect not tab.bounding_box(css(".collect")).overlaps(tab.bounding_box(css(".pharmacy .sign")))
+  }
 }

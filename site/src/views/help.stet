@@ -45,6 +45,16 @@ pub view Help(on.close) {
         "They suppose that nobody has just waited, so if you wait, you may get less."
       </li>
       <li>
+        <b>"As it stands"</b>
+        " is your exact final lead in a line if everyone were served where they stand, counting "
+        "those already served."
+      </li>
+      <li>
+        "A settled line ends the same way whoever goes first, but it may still need a move. If it "
+        "stands below its Go 2nd, it reads "<b>"collect"</b>" in place of “no hurry”, with how "
+        "many coins you'd miss there if the day ended now."
+      </li>
+      <li>
         <b>"Urgency"</b>" estimates what it's worth to move there first, counting the follow-ups."
       </li>
       <li>

@@ -1,4 +1,5 @@
 import test_tabs { css, open_tab, wait }
+import ../helpers { start_day, take_turns }
 
 with test_tabs
 
@@ -15,13 +16,29 @@ const explained: List<(Text, Text)> = [
     "Your final lead in this line, if it's played perfectly and by itself",
     "final lead in a line, if you both play it perfectly and by itself",
   ),
+  (
+    "Your final lead in this line, if everyone were served where they stand",
+    "final lead in a line if everyone were served where they stand",
+  ),
+  (
+    "How many coins you'd miss here if the day ended now",
+    "how many coins you'd miss there if the day ended now",
+  ),
   ("You still have a bag", "stands by the counter's name, in its side's color"),
   ("Your rival still has a bag", "stands by the counter's name, in its side's color"),
 ]
 
 test "every tooltip is on a button, or else the help says the same" {
   tab = open_tab("/")
-  if each(false, true) { tab.click("Lessons") }
+  match each("day", "lesson", "collect") {
+    "lesson" => tab.click("Lessons")
+    "collect" => {
+      start_day(tab, 2)
+      take_turns(tab, ["Leave a bag by Otto"])
+    }
+    else => {}
+  }
+
   unreachable = "[data-tip]:not(button)"
   expect tab.count(css(unreachable))
     == explained.sum(((tip, _)) => tab.count(css("{unreachable}[data-tip=\"{tip}\"]")))
@@ -37,10 +54,16 @@ test "waiting can get you less than Go 2nd, and the help warns of it" {
   tab.click("Leave a bag by Otto")
   wait(2s)
   tab.click("Wait")
-  result = css(".pharmacy .results > :last-child")
-  expect tab.texts(result) == ["Go 2nd −6"]
+  result = css(".pharmacy .results > div")
+  expect tab.texts(result) == ["Go 1st −6", "Go 2nd −6", "As it stands −12"]
   wait(2s)
   expect tab.texts(result) == ["Final −12"]
   tab.click("How to play")
   expect tab.has_text(css(".help"), "so if you wait, you may get less")
+}
+
+test "the help says that a settled line may still need a move" {
+  tab = open_tab("/")
+  tab.click("How to play")
+  expect tab.has_text(css(".help"), "whoever goes first, but it may still need a move")
 }

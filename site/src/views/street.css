@@ -1,7 +1,7 @@
 .line {
   position: relative;
   display: grid;
-  grid-template-columns: minmax(13rem, 2fr) 5.2fr 12rem;
+  grid-template-columns: minmax(13rem, 2fr) 5.2fr 13rem;
   background: var(--paper);
   border: 1px solid var(--edge);
   border-radius: 10px;
@@ -35,7 +35,11 @@
 }
 
 @media (max-width: 52rem) {
-  .line { grid-template-columns: minmax(0, 1fr) 11.4rem }
+  .line { grid-template-columns: minmax(0, 1fr) 13rem }
   .board { grid-area: 2 / 1 / 3 / 3; border-radius: 0 0 9px 9px; overflow: hidden }
   .sign { padding-right: 0 }
+}
+
+@media (max-width: 30rem) {
+  .line { grid-template-columns: minmax(0, 1fr) 11.4rem }
 }
