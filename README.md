@@ -32,6 +32,7 @@ When nobody in a line has an excuse left, they're all served. Two waits in a row
 - **Go 1st** and **Go 2nd** are your final lead in a line that's played perfectly and by itself, with waiting allowed. They suppose that nobody has just waited.
 - **As it stands** is your final lead in an open line if everyone were served where they stand, counting those already served. A closed line shows only **Final**.
 - A **settled** line ends the same way whoever moves first, but it may still need a move. It reads **collect N** if it stands N below its Go 2nd, and otherwise **no hurry**, even when your rival has something to collect.
+- On your turn, **a sentence by the Wait button** gives the result of closing time, such as "If Juno waits too, you win by 7." Waiting takes one press, with no question. The sentence and the gauges show in days and lessons, with Advice on or off.
 - **Urgency** estimates the worth of moving there first. It's the line's temperature, from combinatorial game theory, and the close-up draws its thermograph.
 - **The coach** advises from the gauges, since that's the method that you can learn, and calls this an estimate. Press *Solve it exactly* and it searches the combined game. It says to ignore a threat only if another gauge is higher. It also marks each turn that you take.
 - There are five **lessons**, four **rivals** and numbered **days**. The browser keeps the day's game and the lessons that you've passed, and its tabs share them. A lesson that's under way isn't kept.

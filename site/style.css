@@ -75,12 +75,11 @@ h2, h3 { font-family: var(--font-heading) }
 
 /* In one column the score stays in view, and the coach comes before the lines that it talks about. */
 @media (max-width: 74rem) {
-  html { scroll-padding-top: 8rem }
+  html { scroll-padding-top: 10.5rem }
   .page { max-width: 62rem; padding-inline: .5rem }
   .table-top { display: flex; flex-direction: column; align-items: stretch }
   .street, .sidebar { display: contents }
-  .scoreboard { position: sticky; top: 0; z-index: 1; order: -3; grid-template-columns: 1fr auto; box-shadow: 0 2px 8px #0002 }
-  .scoreboard .news { grid-area: 2 / 1 / 3 / 3 }
+  .scoreboard { position: sticky; top: 0; z-index: 1; order: -3; box-shadow: 0 2px 8px #0002 }
   .lesson { order: -2 }
   .coach, .review { order: -1 }
 }

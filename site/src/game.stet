@@ -76,6 +76,9 @@ spec fn Game.turns_left(self) -> Int {
 
 pub fn Game.your_lead(self) -> Int { @score(:you) - @score(:rival) }
 
+// How far ahead a side would finish if closing time came now.
+pub fn Game.closing_lead(self, side: Side) -> Int { @lines.sum(line => line.lead(side)) }
+
 // The tips that a side has been paid so far.
 pub fn Game.score(self, side: Side) -> Int {
   claim result == @lines.sum(line => range_list(0, line.served).sum(at => line.tip_for(side, at)))

@@ -127,6 +127,5 @@ pub fn ranked_choices(position: Position, at: Size) -> List<Choice> {
 
 fn gains_by_closing(position: Position) -> Bool {
   game = position.game
-  closing_lead = game.lines.sum(line => line.lead(game.mover))
-  game.other_waited and closing_lead * ticks_per_coin > estimated_lead(position)
+  game.other_waited and game.closing_lead(game.mover) * ticks_per_coin > estimated_lead(position)
 }

@@ -56,6 +56,16 @@ pub fn outcome(your_lead: Int, rival: Str) -> Text {
 expect [2, 0, -3].map(lead => outcome(lead, "Gus"))
   == ["You win by 2", "It's a tie", "Gus wins by 3"]
 
+// What your waiting would lead to.
+pub fn closing_result(game: Game, rival: Str) -> Text {
+  lead = game.closing_lead(:you)
+  sentence = outcome(lead, rival)
+
+  // Only the rival's name keeps its capital.
+  ending = if lead < 0 { sentence } else { sentence.lower_ascii() }
+  if game.other_waited { "End the day now and {ending}." } else { "If {rival} waits too, {ending}." }
+}
+
 // A number of ticks in coins, to the nearest tenth.
 pub fn coins(ticks: Int) -> Text {
   tenths = (ticks.abs() * 10 + ticks_per_coin / 2) / ticks_per_coin

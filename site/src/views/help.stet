@@ -33,7 +33,8 @@ pub view Help(on.close) {
     <p>
       "Each counter does these its own way, as its sign says, and treats you both alike. When "
       "nobody in a line has an excuse left, they're all served. You can also "<b>"wait"</b>
-      ", but if your rival then waits too, everyone is served where they stand and the day ends."
+      ", but if your rival then waits too, everyone is served where they stand and the day ends. "
+      "On your turn, the sentence by the Wait button says who would win then, and by how much."
     </p>
     <h3>"Read the gauges"</h3>
     <ul>

@@ -62,8 +62,9 @@ test "waiting can get you less than Go 2nd, and the help warns of it" {
   expect tab.has_text(css(".help"), "so if you wait, you may get less")
 }
 
-test "the help says that a settled line may still need a move" {
+test "the help explains the sentence by Wait, and that a settled line may still need a move" {
   tab = open_tab("/")
   tab.click("How to play")
   expect tab.has_text(css(".help"), "whoever goes first, but it may still need a move")
+  expect tab.has_text(css(".help"), "the sentence by the Wait button says who would win then")
 }

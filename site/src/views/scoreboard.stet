@@ -1,7 +1,7 @@
 // The scores, what has just happened, and the controls that don't belong to any one line.
 import icons { Icon }
 import ../session
-import ../words { outcome, turn_taken }
+import ../words { closing_result, outcome, turn_taken }
 
 pub view Scoreboard() {
   (game, rival) = (session.game, session.rival.title)
@@ -18,8 +18,16 @@ pub view Scoreboard() {
       }
       <b>{prompt()}</b>
     </p>
+    <p id="closing" class="closing">
+      if session.is_your_turn { "{closing_result(game, rival)}" }
+    </p>
     <div class="controls">
-      <button type="button" aria-disabled={not session.is_your_turn} on.click={session.play(:wait)}>
+      <button
+        type="button"
+        aria-describedby="closing"
+        aria-disabled={not session.is_your_turn}
+        on.click={session.play(:wait)}
+      >
         <Icon name={icons.hourglass}/>
         if session.is_your_turn and game.other_waited { "End day" } else { "Wait" }
       </button>

@@ -1,4 +1,5 @@
-import test_tabs { css, open_tab, wait }
+import test_tabs { BoundingBox, BrowserTab, css, open_tab, wait }
+import ../helpers { take_turns }
 
 with test_tabs
 
@@ -13,4 +14,43 @@ test "once the rival has waited, the button says that waiting will end the day, 
   expect tab.texts(css(".news")) == ["Prudence waited. Your turn."]
   tab.click("End day")
   expect tab.texts(css(".scores dd")) == ["{15 + 5 + 6}", "{2 + 10 + 9 + 2}"]
+}
+
+// This is empty when there's no sentence by the Wait button.
+fn sentence(tab: BrowserTab) -> Text { tab.texts(css(".closing")).join("") }
+
+test "the sentence by Wait names the rival, and is only there on your turn" {
+  tab = open_tab("/")
+  tab.click("Lessons")
+  tab.click("Lesson 2")
+  expect tab.is_visible("Prudence is thinking…") and sentence(tab) == ""
+  wait(2s)
+
+  // That's 12 and 2 for you, against 4 and 7.
+  expect sentence(tab) == "If Prudence waits too, you win by 3."
+  take_turns(tab, ["Swap Ida with Gia"])
+  expect tab.is_visible("Prudence wins by 3") and sentence(tab) == ""
+}
+
+// Where Wait and Undo are, and how much room the scoreboard takes from the buttons below it.
+fn layout(tab: BrowserTab) -> List<BoundingBox> {
+  tab.bounding_boxes(css(".scoreboard, .scoreboard button"))
+}
+
+// Each width but the first is the narrowest that has its layout.
+test "no button jumps as the sentence comes and goes, even with the longest name" {
+  set_time_limit(120s)
+  tab = open_tab("/")
+  tab.resize(each(320, 481, 833, 1185), 2400)
+  tab.click("Lessons")
+  start = layout(tab)
+  expect sentence(tab) == "If Prudence waits too, Prudence wins by 8."
+  tab.click("Lesson 4")
+  for label in ["Leave a bag by Ben", "Leave a bag by Max", "End day"] {
+    expect sentence(tab) != "" and layout(tab) == start
+    expect not tab.overflows_horizontally(css("html, .scoreboard, .scoreboard button"))
+    tab.click(label)
+    expect sentence(tab) == "" and layout(tab) == start
+    wait(2s)
+  }
 }
