@@ -1,11 +1,21 @@
 // What the page says is at stake when the day ends.
-import test_tabs { BrowserTab, css, open_tab }
-import ./helpers { start_day, take_turns }
+import test_tabs { BrowserTab, css, open_tab, wait }
+import ./helpers { sentence, start_day, take_turns }
 
 with test_tabs
 
 // The words under each dial.
 fn notes(tab: BrowserTab) -> List<Text> { tab.texts(css(".urgency + small")) }
+
+// One figure from each gauge that has it.
+fn figures(tab: BrowserTab, name: Str) -> List<Text> {
+  tab.texts(css(".results > div"))
+    .filter_map(row => row.strip_prefix("{name} ").map(it => Text(it)))
+}
+
+fn gauge(tab: BrowserTab, counter: Str) -> Text {
+  tab.texts(css(".{counter} :is(.urgency, .urgency + small, .results > div)")).join(", ")
+}
 
 // Juno has just waited, and every line is settled or closed.
 fn late_on_day_27() -> BrowserTab {
@@ -25,6 +35,9 @@ test "a settled line that still needs a move doesn't say that there's no hurry" 
   expect tab.texts(css(".urgency")) == ["Closed", "Settled", "Closed", "Settled", "Settled"]
   expect notes(tab) == ["no hurry", "no hurry", "no hurry", "no hurry", "collect 5"]
   expect tab.texts(css(".collect")) == ["collect 5"]
+  expect figures(tab, "Final") == ["−6", "0"] and figures(tab, "As it stands") == ["−3", "+9", "−1"]
+  expect gauge(tab, "station") == "Settled, collect 5, Go 1st +4, Go 2nd +4, As it stands −1"
+  expect sentence(tab) == "End the day now and Juno wins by 1."
   tab.click("End day")
   expect tab.texts(css(".scores dd")) == ["85", "86"]
 }
@@ -38,4 +51,58 @@ test "the close-up says that a line needs a move just while its gauge says to co
     == ["{settled} But it still needs a move: you have 5 to collect here before the day ends."]
   take_turns(tab, ["Swap Eli with Dot"])
   expect tab.texts(css(".close-up h2, .close-up p")) == ["Station", settled]
+}
+
+test "collecting after an undo wins the day, and a reload changes nothing" {
+  set_time_limit(120s)
+  tab = late_on_day_27()
+  take_turns(tab, ["End day", "Undo"])
+  expect notes(tab)[4] == "collect 5"
+  take_turns(tab, ["Swap Eli with Dot"])
+  for _ in 0..2 {
+    expect notes(tab)[4] == "no hurry" and figures(tab, "As it stands") == ["−3", "+9", "+4"]
+    expect sentence(tab) == "End the day now and you win by 4."
+    tab.reload()
+  }
+
+  tab.click("End day")
+  expect tab.texts(css(".scores dd")) == ["90", "86"]
+}
+
+test "a day or a lesson starts by showing how it stands" {
+  tab = open_tab("/")
+  expect figures(tab, "As it stands") == ["−2", "−3", "−3", "+3", "+12"]
+  expect sentence(tab) == "If Juno waits too, you win by 7."
+  start_day(tab, 7)
+  expect figures(tab, "As it stands") == ["+1", "−3", "+6", "+5", "−9"]
+  expect sentence(tab) == "If Juno waits too, it's a tie."
+  tab.click("Lessons")
+  expect figures(tab, "As it stands") == ["−7", "+3", "−4"]
+  expect sentence(tab) == "If Prudence waits too, Prudence wins by 8."
+}
+
+test "with Advice off, the page still shows what a wait puts at stake" {
+  tab = open_tab("/")
+  start_day(tab, 2)
+  take_turns(tab, ["Advice", "Leave a bag by Otto"])
+  pharmacy = "Settled, collect 6, Go 1st −6, Go 2nd −6, As it stands −12"
+  expect not tab.is_checked("Advice") and gauge(tab, "pharmacy") == pharmacy
+  expect sentence(tab) == "If Juno waits too, Juno wins by 5."
+  tab.click("Wait")
+  expect gauge(tab, "pharmacy") == pharmacy and sentence(tab) == ""
+  wait(2s)
+  expect figures(tab, "Final") == ["−2", "+8", "−12", "−5", "+6"]
+  expect tab.texts(css(".news")) == ["Juno waited too. Juno wins by 5."]
+}
+
+test "a line may take more than one move to collect" {
+  set_time_limit(120s)
+  tab = open_tab("/")
+  start_day(tab, 37, rival: "Stella follows the gauges")
+  for _ in 0..7 { take_turns(tab, ["Show the move", css(".suggested")]) }
+  expect gauge(tab, "station") == "Settled, collect 5, Go 1st −9, Go 2nd −9, As it stands −14"
+  expect sentence(tab) == "End the day now and Stella wins by 1."
+  take_turns(tab, ["Swap Flo with Eli"])
+  expect gauge(tab, "station") == "Settled, collect 3, Go 1st −9, Go 2nd −9, As it stands −12"
+  expect sentence(tab) == "End the day now and you win by 1."
 }

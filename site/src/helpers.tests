@@ -70,3 +70,6 @@ pub fn take_turns(tab: BrowserTab, labels: [Str]) {
     wait(2s)
   }
 }
+
+// The sentence by the Wait button, which is empty when there isn't one.
+pub fn sentence(tab: BrowserTab) -> Text { tab.texts(css(".closing")).join("") }

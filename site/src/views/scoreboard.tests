@@ -1,5 +1,5 @@
 import test_tabs { BoundingBox, BrowserTab, css, open_tab, wait }
-import ../helpers { take_turns }
+import ../helpers { sentence, take_turns }
 
 with test_tabs
 
@@ -15,9 +15,6 @@ test "once the rival has waited, the button says that waiting will end the day, 
   tab.click("End day")
   expect tab.texts(css(".scores dd")) == ["{15 + 5 + 6}", "{2 + 10 + 9 + 2}"]
 }
-
-// This is empty when there's no sentence by the Wait button.
-fn sentence(tab: BrowserTab) -> Text { tab.texts(css(".closing")).join("") }
 
 test "the sentence by Wait names the rival, and is only there on your turn" {
   tab = open_tab("/")
