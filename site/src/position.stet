@@ -20,6 +20,11 @@ pub fn Position.new(take game: Game) -> Position {
 pub fn Position.after(self, turn: Turn) -> Position? {
   claim result?.game == @game.after(turn)
 
+  // A gauge is drawn from its line's solution, which only a move there or closing time changes.
+  claim if result is some(next) and not (turn is :wait and @game.other_waited) {
+    every at, part in @parts { turn.is_in(at) or identical(next.parts[at], part) }
+  }
+
   game = try @game.after(turn)
   :act(at, move) = turn
     else return if game.is_over() { Position(game) } else { Position { game, parts: @parts } }

@@ -63,7 +63,11 @@ pub fn closing_result(game: Game, rival: Str) -> Text {
 
   // Only the rival's name keeps its capital.
   ending = if lead < 0 { sentence } else { sentence.lower_ascii() }
-  if game.other_waited { "End the day now and {ending}." } else { "If {rival} waits too, {ending}." }
+  if game.other_waited {
+    "End the day now and {ending}."
+  } else {
+    "If {rival} waits too, {ending}."
+  }
 }
 
 // A number of ticks in coins, to the nearest tenth.
