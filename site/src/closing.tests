@@ -1,6 +1,9 @@
 // What the page says is at stake when the day ends.
 import test_tabs { BrowserTab, css, open_tab, wait }
+import ./counter { Counter }
 import ./helpers { sentence, start_day, take_turns }
+import ./rivals { Rival }
+import ./signs { the }
 
 with test_tabs
 
@@ -105,4 +108,55 @@ test "a line may take more than one move to collect" {
   take_turns(tab, ["Swap Flo with Eli"])
   expect gauge(tab, "station") == "Settled, collect 3, Go 1st −9, Go 2nd −9, As it stands −12"
   expect sentence(tab) == "End the day now and you win by 1."
+}
+
+fn number(figure: Str) -> Int {
+  figure.replace("−", "-").to_int() else panic("that isn't a figure")
+}
+
+fn gauges(tab: BrowserTab) -> List<Text> {
+  // This takes the pointer off any move, whose preview would show in its gauge.
+  tab.hover("Undo")
+  Counter.all.map(counter => gauge(tab, counter.name))
+}
+
+// Takes the coach's turn, and checks that neither it nor the answer changes another line's gauge.
+fn follow_the_coach(tab: BrowserTab) {
+  before = gauges(tab)
+  tab.press("m")
+  if tab.count(css(".suggested")) == 1 { tab.click(css(".suggested")) } else { tab.press("w") }
+  between = gauges(tab)
+  check_other_gauges(tab, before, between)
+  wait(2s)
+  check_other_gauges(tab, between, gauges(tab))
+}
+
+fn check_other_gauges(tab: BrowserTab, before: [Text], after: [Text]) {
+  news = tab.texts(css(".news"))[0]
+  if news.contains("waited too") { return }
+  for at, counter in Counter.all {
+    if not news.contains(the(counter)) { expect after[at] == before[at] }
+  }
+}
+
+test "through a day that's played by the gauges, the page keeps its word" {
+  set_time_limit(120s)
+  (day, rival) = each((3, Rival.greedy), (27, Rival.jumpy), (37, Rival.steady), (8, Rival.perfect))
+  tab = open_tab("/")
+  start_day(tab, day, rival: "{rival.title} {rival.habit}")
+  var standing = List<Text>(), promise = ""
+  while sentence(tab) != "" {
+    standing = tab.texts(css(".results > :last-child dd"))
+    promise = sentence(tab)
+    least = (figures(tab, "Go 2nd") + figures(tab, "Final")).sum(figure => number(figure))
+    if notes(tab).all(note => note == "no hurry") {
+      expect standing.sum(figure => number(figure)) >= least
+    }
+
+    follow_the_coach(tab)
+  }
+
+  result = tab.texts(css(".review h2"))[0]
+  expect tab.has_text(css(".news"), "waited too") and figures(tab, "Final") == standing
+  expect promise.lower_ascii().ends_with(" {result.lower_ascii()}.")
 }
