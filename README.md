@@ -8,13 +8,6 @@ A game in a web page, drawn in HTML and SVG. You and a rival hold places for cli
 
 It's written in Stet, whose pages are experimental. It has only been tried in Chromium.
 
-## Questions for the owner
-
-- **Should Go 1st and Go 2nd follow a wait?** They suppose that nobody has just waited, as the help says. So after your own wait, the rival may end the day and leave you less than Go 2nd. On day 2, leave a bag by Otto and then wait: the pharmacy quotes −6 and ends on −12. They could count the wait, but then a move in one line would change the figures beside another.
-- **Should a game that you leave be kept?** New game, Next day, Retry and Undo drop turns without asking, and there's no redo. A lesson that's under way is dropped by a reload or by leaving it. The page could ask first, or keep them.
-- **Should a save have a version now?** It has a day's number, a rival and the turns. Tests stop the deals from changing by accident, but a deliberate new deal or rule has to add a version first. Otherwise an old save would replay as another game, and be cut short without a word at its first turn that isn't allowed.
-- **May two days be the same?** Day 115 deals the same lines as day 45, and the first 25,000 days have about 9,600 different deals. Changing that would need the version above.
-
 ## How to play
 
 Each place has a tip, which goes to the side whose client is served there. Whoever collects more wins. On your turn, press a button under a line, or wait. Pointing at a button previews its move. A key that's held down acts once.
@@ -29,13 +22,14 @@ Each place has a tip, which goes to the side whose client is served there. Whoev
 
 When nobody in a line has an excuse left, they're all served. Two waits in a row serve everyone where they stand, and end the day.
 
-- **Go 1st** and **Go 2nd** are your final lead in a line that's played perfectly and by itself, with waiting allowed. They suppose that nobody has just waited.
+- **Go 1st** and **Go 2nd** are your final lead in a line that's played perfectly and by itself, with waiting allowed. They belong to the line alone, and never follow a wait, so after your own wait the rival may end the day and leave you less.
 - **As it stands** is your final lead in an open line if everyone were served where they stand, counting those already served. A closed line shows only **Final**.
 - A **settled** line ends the same way whoever moves first, but it may still need a move. It reads **collect N** if it stands N below its Go 2nd, and otherwise **no hurry**, even when your rival has something to collect.
 - On your turn, **a sentence by the Wait button** gives the result of closing time, such as "If Juno waits too, you win by 7." Waiting takes one press, with no question. The sentence and the gauges show in days and lessons, with Advice on or off.
 - **Urgency** estimates the worth of moving there first. It's the line's temperature, from combinatorial game theory, and the close-up draws its thermograph.
-- **The coach** advises from the gauges, since that's the method that you can learn, and calls this an estimate. Press *Solve it exactly* and it searches the combined game. It says to ignore a threat only if another gauge is higher. It also marks each turn that you take.
-- There are five **lessons**, four **rivals** and numbered **days**. The browser keeps the day's game and the lessons that you've passed, and its tabs share them. A lesson that's under way isn't kept.
+- **The coach** advises from the gauges, since that's the method that you can learn, and calls this an estimate. Press *Solve it exactly* and it searches the combined game. It says to ignore a threat only if another gauge is higher. It also marks each turn that you take. Undoing back to the game that was last solved may show "Solved" again, since that's true of it.
+- There are five **lessons**, four **rivals** and numbered **days**. Two days may deal the same lines.
+- The browser keeps the day's game and the lessons that you've passed, and its tabs share them. New game, Next day, Retry and Undo drop turns without asking, and a lesson that's under way isn't kept. A day is short, and can be dealt again by its number.
 
 ## The rules that it keeps
 
@@ -45,6 +39,9 @@ These are proved, for calls that return. It isn't proved that the code never pan
 - **A move in one line never changes another** (`Game.after`). Closing time is not a move. It closes all five, with everyone where they stand.
 - **Each client is served and scored once.** No turn adds or loses a person, changes whose client they are, or takes back a service. A score is one tip for each of that side's served clients. Every game ends, and only when everyone has been served. The lead that names the winner is the difference in the scores (`Game.after`, `Game.score`, `pays_once`, `matches_the_game`).
 - **Each line's results for moving first and second are exact.** They equal plain minimax over the game's own moves and scores, and belong to the line as it now stands (`Solved`, `Position`, `matches_the_game`). Its urgency is 0 just when the two results are the same.
+- **Closing time pays what was shown.** If two waits end the day, each open line's Final is its "As it stands", and you finish ahead or behind by the figure that goes into the sentence by Wait (`closes_as_it_stands`).
+- **"No hurry" is safe.** When every line is settled or closed and none reads "collect", ending the day gives you at least what the Go 2nd and Final figures add up to (`no_hurry_is_safe`). A settled line reads "collect N" just when closing would cost you N there, and you then have a move that keeps its Go 2nd (`note_for`).
+- **A move in one line leaves the solutions behind the other gauges as they were, and a first wait leaves them all** (`Position.after`).
 - **Advice about the combined game is labeled "Estimate" unless it's solved.** With any other label, its forecast is the result of perfect play, and its turn is a legal one that achieves that (`estimate`, `work_out`). That's for the game as it now stands, whichever game you asked to have solved (`brief`).
 - **An estimate's turn is legal, and its forecast is never more than the Go 1st results add up to** (`brief`).
 - **The coach's reason is true,** for all solved advice and for an estimate that names a move (`brief`, `Reason.is_true`). That covers "no line is more urgent", "Ignore the threat", which needs a more urgent line, "The gauges can't choose", "Every move in a more urgent line ends worse", "Every line is settled, but that one needs a move" and "There's nothing to gain by moving". That a more urgent line has a higher reading, once it's rounded for the gauge, is tested in every position that a day can reach.
@@ -56,12 +53,12 @@ These are proved, for calls that return. It isn't proved that the code never pan
 These are only tested.
 
 - That the page gives the coach the game that's on the screen. hints.stet has a claim that's tested after each event of a page test, and hints.tests drives two tabs beside a model, through turns, undos, retries, lessons, new games and reloads.
-- That a day's number deals the same lines as it did when a game was saved. Days 1 to 500 and four large ones are pinned, which takes in every opening, and so is one whole saved game. A save has no version, so a new deal or rule would need one.
+- That a day's number deals the same lines as it did when a game was saved. Days 1 to 500 and four large ones are pinned, which takes in every opening, and so is one whole saved game.
 - How high an urgency is, and how near an estimated forecast comes.
 - That each reason is put into the right sentence, and that an estimate says to wait when it should.
 - That no rival waits when that would make a Go 1st too low.
 - That *Solve it exactly* gives solved advice, and that turns get marks. The claims would allow a coach that never solved anything. The hardest days that were found take under a third of the search's budget. If it ran out, the advice would stay an estimate and the turn wouldn't be marked.
-- All that the page shows, including that it draws the proved figures and labels in the right places, and each counter's sign.
+- All that the page shows, including that it draws the proved figures and labels in the right places, and each counter's sign. That takes in the wording of the sentence by Wait, that no button jumps as it comes and goes, and that a gauge's figures and words follow its own line alone. A gauge's preview of the move that you're pointing at isn't one of those, and only shows on your turn.
 - That the buttons and keys undo, retry and save, and that no day or lesson has a counter twice.
 - The rivals, the fairness of the deals, and the lessons.
 
@@ -76,8 +73,10 @@ It's all in site/src.
 | The rules | counter, line and game, and rulebook and fairness, which say what a move has to do |
 | What "exact" means | perfect_play, and splitting, which proves the bounds that let the search solve a whole day, and settled, for when no line is urgent |
 | The solvers | solved for one line, heat for its urgency, and position and search for the combined game |
-| The coach | gauges, coach, briefing, coaching, history, review |
+| The coach | gauges, closing for what a wait puts at stake, coach, briefing, coaching, history, review |
 | What there is to play | days, openings, lessons, rivals, and golden/, which has the pinned deals and saved game |
 | The page | session and hints have its state, and app and views/ draw it |
+
+A save has a day's number, a rival and the turns, and needs no version yet. **Any later change to a deal, a rule or what's saved must bring an old save back as the same game.**
 
 It uses Stet's look, icons, dialog, tabs, tooltips, shortcuts and data table. It leaves out extra/undo, since the review and saving need the list of turns anyway, and toasts, since the rival's last move should stay in view. The lessons are buttons and not tabs, since pressing one starts a game.
