@@ -40,6 +40,7 @@ pub proof fn closes_as_it_stands(game: Game) {
       line.lead(:you) == paid_lead(ended.lines[at]) == ended.lines[at].lead(:you)
     }
 
+  // The scores add up side by side, and the sentence's figure line by line.
   ended = after_two_waits(game) else return
   prove ended.your_lead() == ended.lines.sum(line => paid_lead(line))
   prove every at, line in game.lines { line.lead(:you) == paid_lead(ended.lines[at]) }
