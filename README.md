@@ -30,6 +30,19 @@ When nobody in a line has an excuse left, they're all served. Two waits in a row
 - **The coach** advises from the gauges, since that's the method that you can learn, and calls this an estimate. Press *Solve it exactly* and it searches the combined game. It says to ignore a threat only if another gauge is higher. It also marks each turn that you take. Undoing back to the game that was last solved may show "Solved" again, since that's true of it.
 - There are five **lessons**, four **rivals** and numbered **days**. Two days may deal the same lines.
 - The browser keeps the day's game and the lessons that you've passed, and its tabs share them. New game, Next day, Retry and Undo drop turns without asking, and a lesson that's under way isn't kept. A day is short, and can be dealt again by its number.
+- Until you pick or point at a line, the **close-up** shows the advised line if Advice is on, or else a drill's threatened line. That starts over with each day, lesson or drill that you open.
+- A move that leaves a settled line settled previews as "Settled". A bad number for a day or a drill gets a sentence that says why.
+
+## Drills
+
+- **The call.** A threat is a rival's move that leaves its line unsettled. A move of yours in that line answers it, and any other turn, even a wait, ignores it. Each call is worth the final lead that its best turn gives with perfect play, and the higher is right.
+- **Drill N** comes from day N against Stella, with the estimate's turn taken for you each time. It's your first turn facing a threat at which the calls differ by 2 or more. A day without one has no drill.
+- **Drills** opens the lowest drill that you haven't called, and **Next drill** the next such above this one. You can also type a number and open it. If its day has no drill, a sentence says so, and the board stays.
+- **Until you call,** the gauges, the close-up and all advice are covered. Pointing at a move still previews where people go.
+- **The verdict** comes after one turn, to which nobody replies. The board stays at the drill's position, uncovered, with your turn pointed out. Labeled Solved, it says whether the call was right, what each call is worth, and your turn's mark. Labeled Estimate, it says whether the gauges would answer, ignore or can't choose. To call again, open the drill afresh.
+- **Play it out** goes on from your turn against Prudence, as in a lesson. Undo, Retry and the review go back no further than the drill's position, and nothing played there is a call.
+- **The record** tallies your first call on each drill, by which call was right. A drill is **missed** while your latest call on it is wrong, and Missed opens the one whose latest call is oldest.
+- The browser keeps the record and the missed drills, and its tabs share them. A drill that's under way isn't kept, and drills never change your day or your passed lessons.
 
 ## The rules that it keeps
 
