@@ -44,7 +44,7 @@ pub view Gauge(part: Frozen<Solved>, preview: Move?) {
         <circle r="4.5"/>
       </svg>
       <p class="urgency">
-        if previewed is some(after) {
+        if previewed is some(after) and (urgency > 0 or after > 0) {
           "{coins(urgency)} → {coins(after)}"
         } else if part.line.is_closed() {
           "Closed"

@@ -21,6 +21,15 @@ test "a gauge previews a move, and then follows it" {
   expect tab.texts(css(".pharmacy .results dd")) == ["+12", "0", "+1"]
 }
 
+test "a move that leaves a settled line settled previews as Settled" {
+  tab = open_tab("/")
+  start_day(tab, 2, rival: "Stella follows the gauges")
+  take_turns(tab, ["Swap Bea with Abe"])
+  tab.hover("Advance to serve Bea")
+  expect tab.count(css(".station .spotlight")) == 1
+  expect tab.texts(css(".station .urgency")) == ["Settled"]
+}
+
 test "a settled line says no hurry when it's the rival who has something to collect" {
   tab = open_tab("/")
   start_day(tab, 28)
