@@ -191,6 +191,15 @@ test "the page fits a phone, even with the longest name" {
     and not tab.overflows_horizontally(css(".scoreboard"))
 }
 
+test "on a small phone, each of a counter's rules takes two rows at most" {
+  tab = open_tab("/")
+  tab.resize(320, 740)
+  row = tab.bounding_boxes(css(".sign b"))[0].height
+  for rule in tab.bounding_boxes(css(".sign li span")) {
+    expect rule.width > 250.0 and rule.height < 2.5 * row
+  }
+}
+
 // Each width but the first is the narrowest that has its layout.
 test "every screen fits every layout, even on the last day that there is" {
   set_time_limit(120s)

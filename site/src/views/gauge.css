@@ -43,8 +43,9 @@ small { display: block; color: var(--faint); font-size: .7rem; line-height: 1.2 
 dt { color: var(--faint); font-size: .74rem; white-space: nowrap }
 dd { margin: 0; color: var(--side, var(--ink)); font-size: 1.05rem; font-weight: 700 }
 
-/* The dial gives up room to the figures on a small phone. */
+/* On a phone the gauge has a row to itself, which is wide and should be low. */
 @media (max-width: 30rem) {
-  .gauge { gap: .3rem; padding-left: 0 }
-  .urgency { font-size: .95rem }
+  .gauge { grid-template-columns: 5.4rem 8rem; gap: 1.5rem }
+  svg { width: 4.4rem; margin-inline: auto }
+  .results div { line-height: 1.3rem }
 }

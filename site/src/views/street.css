@@ -40,6 +40,9 @@
   .sign { padding-right: 0 }
 }
 
+/* A phone has no room for the rules beside the gauge, so that goes under the line. */
 @media (max-width: 30rem) {
-  .line { grid-template-columns: minmax(0, 1fr) 11.4rem }
+  .line { grid-template-columns: minmax(0, 1fr) }
+  .board { grid-area: auto; border-radius: 0 }
+  .sign { padding-right: .5rem }
 }
