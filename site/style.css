@@ -56,6 +56,8 @@ h2, h3 { font-family: var(--font-heading) }
 .controls button:not(.primary) { border: 1px solid #d3c5ab; background: white }
 .controls button:not(.primary, :disabled, [aria-disabled="true"]):hover { background: #fff6d8 }
 
+.refusal { color: var(--rival); font-size: .875rem }
+
 @keyframes appear { from { opacity: 0 } }
 
 @media (prefers-reduced-motion: reduce) {

@@ -5,6 +5,9 @@ import ./line { Line, Move }
 import ./side { Side }
 import ./signs { name_at, the }
 
+// Why a typed number was refused.
+pub const bad_number = "That has to be a whole number, from 1 to about nine quintillion."
+
 // A move as an instruction, such as "Swap Eve with Dev".
 pub fn move_label(line: Line, move: Move) -> Text {
   verb = match move {

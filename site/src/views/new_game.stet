@@ -3,6 +3,7 @@ import widgets/dialog
 import ../days { Day, day_after }
 import ../rivals { Rival }
 import ../session
+import ../words { bad_number }
 
 pub view NewGame(on.close) {
   var day: Day? = if session.has_begun_day { day_after(session.day) } else { session.day }
@@ -32,9 +33,10 @@ pub view NewGame(on.close) {
       </fieldset>
       <label>
         "Day"
-        <input inputmode="numeric" value={edit @day}/>
+        <input inputmode="numeric" aria-invalid={@day is none} value={edit @day}/>
         <small>"A number always deals the same five lines, so a friend can play your day."</small>
       </label>
+      if @day is none { <p class="refusal" role="alert">{bad_number}</p> }
       <footer>
         <button type="button" on.click={on.close()}>"Cancel"</button>
         <button class="primary" disabled={@day is none}>"Start"</button>
