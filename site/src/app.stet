@@ -2,6 +2,7 @@ import icons { Icon }
 import widgets/shortcuts
 import widgets/tooltips
 import ./commands { all_commands, run }
+import ./hints
 import ./lessons { Lesson }
 import ./session
 import ./views/close_up { CloseUp }
@@ -14,7 +15,6 @@ import ./views/scoreboard { Scoreboard }
 import ./views/street { LineRow }
 
 view Page() {
-  var inspected: Size = 0
   var listener = shortcuts.Listener()
 
   <div
@@ -30,7 +30,7 @@ view Page() {
       <div class="street">
         if session.lesson is some(lesson) { <LessonPanel lesson={lesson}/> }
         for at, part in session.history.now.parts key at {
-          <LineRow at={at} part={part} on.visit={@inspected = at}/>
+          <LineRow at={at} part={part} on.visit={session.inspect(at)}/>
         }
       </div>
       <div class="sidebar">
@@ -41,8 +41,8 @@ view Page() {
           <CoachPanel/>
           <CloseUp
             position={session.history.now}
-            chosen={@inspected}
-            on.select={@inspected = value}
+            at={hints.close_up_line}
+            on.select={session.inspect(value)}
           />
         }
       </div>

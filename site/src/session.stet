@@ -17,14 +17,20 @@ SavedDay is Json
 data Progress { passed: List<Lesson> = [] }
 Progress is Json
 
-live saved =
-  storage.slot("day", SavedDay {}, on.outside_change: if @lesson is none { resume_day() })
+live saved = storage.slot(
+  "day",
+  SavedDay {},
+  on.outside_change: if @lesson is none { @history = saved_game() },
+)
 
 live progress = storage.slot("lessons", Progress {})
 
 // While a lesson is being played, the day's game waits in `saved`.
 pub var lesson: Lesson? = none
-pub var history = replay(deal(@saved.value.day), @saved.value.turns)
+pub var history = saved_game()
+
+// The line that you last picked or pointed at, since this game was opened.
+pub var inspected: Size? = none
 
 pub live day = @saved.value.day
 pub live has_begun_day = not @saved.value.turns.is_empty()
@@ -56,15 +62,19 @@ pub fn start_day(new_day: Day, new_rival: Rival) {
   resume_day()
 }
 
-pub fn resume_day() {
-  @lesson = none
-  @history = replay(deal(@day), @saved.value.turns)
+pub fn resume_day() { open(none, saved_game()) }
+
+pub fn start_lesson(chosen: Lesson) { open(chosen, History(chosen.start())) }
+
+pub fn inspect(at: Size) { @inspected = at }
+
+fn open(chosen: Lesson?, take start: History) {
+  @lesson = chosen
+  @history = start
+  @inspected = none
 }
 
-pub fn start_lesson(chosen: Lesson) {
-  @lesson = chosen
-  @history = History(chosen.start())
-}
+fn saved_game() -> History { replay(deal(@saved.value.day), @saved.value.turns) }
 
 fn save() {
   if @lesson is some(lesson) {

@@ -17,9 +17,7 @@ const top = 24.0
 const bottom = 84.0
 const axis = 104.0
 
-pub view CloseUp(position: Position, chosen: Size, on.select: Size) {
-  // A lesson has fewer lines than the day in which one may have been chosen.
-  at = if chosen < position.parts.size { chosen } else { 0 }
+pub view CloseUp(position: Position, at: Size, on.select: Size) {
   indexes: List<Size> = List.filled_by(position.parts.size, index => index)
   part = position.parts[at]
 

@@ -1,4 +1,5 @@
-import test_tabs { css, open_tab }
+import test_tabs { BrowserTab, css, open_tab, wait }
+import ../helpers { take_turns }
 
 with test_tabs
 
@@ -31,4 +32,44 @@ test "the close-up points out a forcing move, and only where there is one" {
   expect tab.has_text(css(".close-up p"), "forces an answer")
   tab.click("Post office close-up")
   expect not tab.has_text(css(".close-up p"), "forces an answer")
+}
+
+fn subject(tab: BrowserTab) -> Text { tab.texts(css(".close-up h2"))[0] }
+
+test "the close-up shows the advised line until you pick another" {
+  tab = open_tab("/")
+  expect subject(tab) == "Post office"
+  tab.click("Advice")
+  expect subject(tab) == "Bakery"
+  tab.click("Advice")
+  tab.press("w")
+  expect subject(tab) == "Post office"
+  tab.click("Station close-up")
+  wait(2s)
+  tab.press("u")
+  expect subject(tab) == "Station" and tab.count(css(".post_office .advised")) == 1
+}
+
+test "the close-up follows solved advice, even to a line that's less urgent" {
+  tab = open_tab("/")
+  take_turns(tab, ["Lessons", "Lesson 5", "Advice"])
+  expect subject(tab) == "Post office"
+  tab.click("Solve it exactly")
+  expect subject(tab) == "Bakery"
+}
+
+// The Start button is over a line, which the pointer rests on once the dialog has gone.
+test "a fresh day's close-up is on the advised line, wherever the pointer was left" {
+  tab = open_tab("/")
+  tab.hover("Advance to serve Ada")
+  expect subject(tab) == "Bakery"
+  tab.click("New game")
+  expect tab.bounding_box("Start").overlaps(tab.bounding_box(css(".line.box_office")))
+  tab.click("Start")
+  wait(1s)
+  expect subject(tab) == "Post office"
+  tab.hover("Advance to serve Tess")
+  expect subject(tab) == "Box office"
+  tab.tap(css(".station .scene"))
+  expect subject(tab) == "Station"
 }

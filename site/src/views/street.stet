@@ -22,13 +22,23 @@ pub view LineRow(at: Size, part: Frozen<Solved>, on.visit) {
     @pointed = none
   }
 
+  // The pointer also enters a line when a dialog closes or the page shifts, and that isn't pointing.
+  var has_just_entered = false
+
+  fn arrive() {
+    if @has_just_entered { on.visit() }
+    @has_just_entered = false
+  }
+
   line = part.line
 
   <section
     class="line {line.counter.name}"
     aria-label={title_of(line.counter)}
     tabindex="-1"
-    on.pointerenter={on.visit()}
+    on.pointerenter={@has_just_entered = true}
+    on.pointermove={arrive()}
+    on.pointerdown={arrive()}
   >
     <Sign line={line}/>
     <div class="board">
