@@ -32,6 +32,23 @@ pub spec fn Solution.is_first_best(self, game: Game, candidates: [Turn]) -> Bool
   }
 }
 
+// The mover's final lead after the best of these turns, or none if none of them is allowed. This
+// never gives up, however many steps it takes.
+pub fn best_lead_among(position: Position, turns: [Turn]) -> Int? {
+  claim is_best_among(result, position.game, turns)
+
+  var search = Search { steps_left: Size.largest() }
+  search.best_among(position, turns) catch OutOfSteps(_) { panic("no search is that long") }
+}
+
+spec fn is_best_among(best: Int?, game: Game, turns: [Turn]) -> Bool {
+  (every turn in turns {
+    if game.after(turn) is some(next) { best is some(lead) and -best_lead_in(next) <= lead }
+  }) and if best is some(lead) {
+    any turn in turns { game.after(turn) is some(next) and -best_lead_in(next) == lead }
+  }
+}
+
 type Search { steps_left: Size, learned: Map<(List<Size>, Side), Bounds> = Map() }
 
 // What's known of the lead that `side` gets by moving first in some lines.
@@ -53,6 +70,19 @@ fn Search.solve(edit self, position: Position, candidates: [Turn]) -> Solution? 
   }
 
   none
+}
+
+fn Search.best_among(edit self, position: Position, turns: [Turn]) -> Int? {
+  claim if succeeds { is_best_among(result, position.game, turns) }
+
+  var best: Int? = none
+  for turn in turns {
+    next = position.after(turn) else continue
+    if best is some(lead) and @position_reaches(next, -lead) { continue }
+    best = -@best_lead(next)
+  }
+
+  best
 }
 
 // Asking whether a lead can be reached is far cheaper than asking for the best, so this bisects.
