@@ -1,4 +1,5 @@
 // A drill is a threat that you have to answer or ignore, along with what each call is worth.
+import json { Json }
 import ./coach { estimate, threat_after }
 import ./days { Day, deal }
 import ./game { Game, Turn }
@@ -15,6 +16,7 @@ pub const drill_rival = Rival.steady
 const least_gap = 2
 
 pub type Call = answer | ignore
+pub Call is Json
 
 // The rival took `last_turn` in the game `before`, and so made a threat in the line at `threat`.
 pub type Drill {
