@@ -56,6 +56,9 @@ h2, h3 { font-family: var(--font-heading) }
 .controls button:not(.primary) { border: 1px solid #d3c5ab; background: white }
 .controls button:not(.primary, :disabled, [aria-disabled="true"]):hover { background: #fff6d8 }
 
+/* The button that you pressed to call a drill. */
+.page button.taken[aria-disabled] { border-color: var(--you); background: var(--you); color: white; box-shadow: 0 0 0 3px #0d6f7344; opacity: 1 }
+
 .refusal { color: var(--rival); font-size: .875rem }
 
 @keyframes appear { from { opacity: 0 } }
@@ -82,8 +85,8 @@ h2, h3 { font-family: var(--font-heading) }
   .table-top { display: flex; flex-direction: column; align-items: stretch }
   .street, .sidebar { display: contents }
   .scoreboard { position: sticky; top: 0; z-index: 1; order: -3; box-shadow: 0 2px 8px #0002 }
-  .lesson { order: -2 }
-  .coach, .review { order: -1 }
+  .lesson, .drills { order: -2 }
+  .coach, .call, .review { order: -1 }
 }
 
 @media (max-width: 30rem) {

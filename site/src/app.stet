@@ -2,11 +2,14 @@ import icons { Icon }
 import widgets/shortcuts
 import widgets/tooltips
 import ./commands { all_commands, run }
+import ./drills { drill_of }
 import ./hints
 import ./lessons { Lesson }
 import ./session
 import ./views/close_up { CloseUp }
 import ./views/coach_panel { CoachPanel }
+import ./views/drill_bar { DrillBar }
+import ./views/drill_panel { Question, Verdict }
 import ./views/help { Help }
 import ./views/lesson_panel { LessonPanel }
 import ./views/new_game { NewGame }
@@ -28,7 +31,8 @@ view Page() {
     <Masthead/>
     <main class="table-top">
       <div class="street">
-        if session.lesson is some(lesson) { <LessonPanel lesson={lesson}/> }
+        if session.occasion is :lesson(lesson) { <LessonPanel lesson={lesson}/> }
+        if session.drill is some(drill) { <DrillBar day={drill.day}/> }
         for at, part in session.history.now.parts key at {
           <LineRow at={at} part={part} on.visit={session.inspect(at)}/>
         }
@@ -37,8 +41,14 @@ view Page() {
         <Scoreboard/>
         if session.game.is_over() {
           <ReviewPanel/>
+        } else if session.occasion is :drill(drill, :covered) {
+          <Question drill={drill}/>
         } else {
-          <CoachPanel/>
+          if session.occasion is :drill(drill, :judged(step)) {
+            <Verdict drill={drill} step={step}/>
+          } else {
+            <CoachPanel/>
+          }
           <CloseUp
             position={session.history.now}
             at={hints.close_up_line}
@@ -59,19 +69,26 @@ view Masthead() {
 
   <header class="masthead">
     <h1>"Five Lines at Once"</h1>
-    occasion = if session.lesson is none { "Day {session.day}" } else { "A lesson" }
+    occasion = match session.occasion {
+      :day => "Day {session.day}"
+      :lesson(_) => "A lesson"
+      :drill(_, _) => "A drill"
+    }
     <p>"{occasion}, against {session.rival.title}, who {session.rival.habit}"</p>
     <div class="controls">
       <button type="button" on.click={@shows_help = true}>
         <Icon name={icons.book_open}/>"How to play"
       </button>
-      if session.lesson is none {
+      if session.occasion is :day {
         <button type="button" on.click={session.start_lesson(@next_lesson)}>
           <Icon name={icons.graduation_cap}/>"Lessons"
         </button>
       } else {
         <button type="button" on.click={session.resume_day()}>"Back to day {session.day}"</button>
       }
+      <button type="button" on.click={if drill_of(1) is some(drill) { session.start_drill(drill) }}>
+        <Icon name={icons.target}/>"Drills"
+      </button>
       <button type="button" on.click={@is_choosing = true}>
         <Icon name={icons.sunrise}/>"New game"
       </button>

@@ -1,5 +1,7 @@
 // What the coach says.
 import ./coach { Advice, Reason }
+import ./drills { Drill }
+import ./game { Turn }
 import ./gauges { urgency_elsewhere }
 import ./history { Mark, Step }
 import ./position { Position }
@@ -74,6 +76,26 @@ pub fn forecast(advice: Advice) -> Text {
 pub fn verdict(step: Step, mark: Mark) -> Text {
   if mark.cost() == 0 { return "Nothing was better." }
   "It cost you {mark.cost()}. You could have {turn_taken(step.before.game, mark.best_turn)}."
+}
+
+pub fn ruling(drill: Drill, turn: Turn) -> Text {
+  claim result == "Right call" or result == "Wrong call"
+  claim (result == "Right call") == (turn.is_in(drill.threat) == (drill.answering > drill.ignoring))
+
+  if drill.call_of(turn) == drill.right_call() { "Right call" } else { "Wrong call" }
+}
+
+// What the gauges make of a drill's threat.
+pub fn gauges_remark(drill: Drill) -> Remark {
+  (position, at) = (drill.position, drill.threat)
+  Remark {
+    headline: match drill.gauges_call() {
+      some(call) => "The gauges would {call.name}"
+      none => "The gauges can't choose"
+    },
+    detail: "Moving first at {site(position, at)} is {worth(position, at)}. "
+      + elsewhere(position, at),
+  }
 }
 
 expect forecast(:estimate(:wait, -24)) == "You should finish about 1.5 behind."

@@ -3,7 +3,7 @@ import json { Json }
 import ./coach { estimate, threat_after }
 import ./days { Day, deal }
 import ./game { Game, Turn }
-import ./gauges { ranked_turns }
+import ./gauges { ranked_turns, urgency_at, urgency_elsewhere }
 import ./perfect_play { best_lead_in, falls_short }
 import ./position { Position }
 import ./rivals { Rival }
@@ -64,21 +64,22 @@ pub fn drill_of(day: Day) -> Drill? {
   while not position.game.is_over() {
     is_yours = position.game.mover is :you
     turn = if is_yours { estimate(position).turn() } else { drill_rival.choose(position, last) }
-    if drill_after(day, position, turn) is some(drill) { return drill }
-    position = position.after(turn) else panic("the coach and the rivals take legal turns")
+    next = position.after(turn) else panic("the coach and the rivals take legal turns")
+    if drill_at(day, position.game, turn, next) is some(drill) { return drill }
+    position = next
     last = turn
   }
 
   none
 }
 
-fn drill_after(day: Day, before: Position, turn: Turn) -> Drill? {
-  claim if result is some(drill) {
-    drill.day == day and drill.before == before.game and drill.last_turn == turn
-  }
+fn drill_at(day: Day, before: Game, turn: Turn, position: Position) -> Drill? {
+  proved require before.after(turn) == position.game
+  spec game = position.game
+  claim if result is some(drill) { drill.day == day and drill.position.game == game }
 
   // No threat is passed over unless its calls are too close.
-  claim if result is none and before.game.after(turn) is some(game) {
+  claim if result is none {
     every threat: Size, answering: Int, ignoring: Int {
       if faces_threat(game, turn, threat) and are_the_worths(game, threat, answering, ignoring) {
         (answering - ignoring).abs() < 2
@@ -86,8 +87,7 @@ fn drill_after(day: Day, before: Position, turn: Turn) -> Drill? {
     }
   }
 
-  if before.game.mover is :you { return none }
-  position = try before.after(turn)
+  if position.game.mover is :rival { return none }
   threat = try threat_after(position, turn)
   turns = ranked_turns(position)
   answering = best_lead_among(position, turns.filter(mine => mine.is_in(threat)))
@@ -95,7 +95,7 @@ fn drill_after(day: Day, before: Position, turn: Turn) -> Drill? {
   ignoring = best_lead_among(position, turns.filter(mine => not mine.is_in(threat)))
     else panic("waiting is always allowed")
   if (answering - ignoring).abs() < least_gap { return none }
-  Drill { day, before: before.game, last_turn: turn, position, threat, answering, ignoring }
+  Drill { day, before, last_turn: turn, position, threat, answering, ignoring }
 }
 
 pub fn Drill.call_of(self, turn: Turn) -> Call {
@@ -108,6 +108,22 @@ pub fn Drill.right_call(self) -> Call {
   claim (result is :answer) == (@answering > @ignoring)
 
   if @answering > @ignoring { :answer } else { :ignore }
+}
+
+// The call that the urgencies point to, or none if they can't choose.
+pub fn Drill.gauges_call(self) -> Call? {
+  spec threatened = urgency_at(@position, @threat)
+  claim (result is some(:answer)) == every at in 0..@position.parts.size {
+    at == @threat or urgency_at(@position, at) < threatened
+  }
+
+  claim (result is some(:ignore))
+    == any at in 0..@position.parts.size { urgency_at(@position, at) > threatened }
+
+  here = @position.parts[@threat].heat.urgency()
+  elsewhere = urgency_elsewhere(@position, @threat)
+  if here == elsewhere { return none }
+  if here > elsewhere { :answer } else { :ignore }
 }
 
 // A best turn is never called wrong, and a turn that's called wrong always costs at least 2.

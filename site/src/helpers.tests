@@ -73,3 +73,14 @@ pub fn take_turns(tab: BrowserTab, labels: [Str]) {
 
 // The sentence by the Wait button, which is empty when there isn't one.
 pub fn sentence(tab: BrowserTab) -> Text { tab.texts(css(".closing")).join("") }
+
+pub fn open_drill(tab: BrowserTab, day: Int) {
+  if tab.count(css(".drills")) == 0 { tab.click("Drills") }
+  tab.type("Drill number", "{day}")
+  tab.click("Open")
+}
+
+// A drill's verdict, with its labels. It's empty when there isn't one.
+pub fn verdict_on(tab: BrowserTab) -> List<Text> {
+  tab.texts(css(":is(.ruling, .reading) :is(h2, h3, .certainty, p)"))
+}

@@ -9,10 +9,10 @@ import ./session
 var wants_advice_on_days = true
 var wants_advice_in_lessons = false
 
-pub live wants_advice = if session.lesson is none {
-  @wants_advice_on_days
-} else {
-  @wants_advice_in_lessons
+pub live wants_advice = match session.occasion {
+  :day => @wants_advice_on_days
+  :lesson(_) => @wants_advice_in_lessons
+  :drill(_, _) => false
 }
 
 // Each request is kept with the game that it was made in, and only counts while that game is shown.
@@ -31,7 +31,10 @@ tested claim if @advice is some(:solved(solution)) { solution.game == session.ga
 
 pub live shown_turn: Turn? = if @asked_for_move == session.game { @advice?.turn() } else { none }
 
-pub live close_up_line: Size = session.inspected else advised_line() else 0
+tested claim if session.is_covered { @briefing is none and @shown_turn is none }
+
+pub live close_up_line: Size =
+  session.inspected else advised_line() else session.drill?.threat else 0
 
 fn advised_line() -> Size? {
   if not @wants_advice { return none }
@@ -42,7 +45,7 @@ fn advised_line() -> Size? {
 }
 
 pub fn set_wants_advice(is_wanted: Bool) {
-  if session.lesson is none {
+  if session.occasion is :day {
     @wants_advice_on_days = is_wanted
   } else {
     @wants_advice_in_lessons = is_wanted

@@ -44,9 +44,12 @@ pub fn best_lead_among(position: Position, turns: [Turn]) -> Int? {
 spec fn is_best_among(best: Int?, game: Game, turns: [Turn]) -> Bool {
   (every turn in turns {
     if game.after(turn) is some(next) { best is some(lead) and -best_lead_in(next) <= lead }
-  }) and if best is some(lead) {
-    any turn in turns { game.after(turn) is some(next) and -best_lead_in(next) == lead }
-  }
+  })
+    and if best is some(lead) {
+      any turn in turns {
+        game.after(turn) is some(next) and -best_lead_in(next) == lead
+      }
+    }
 }
 
 type Search { steps_left: Size, learned: Map<(List<Size>, Side), Bounds> = Map() }

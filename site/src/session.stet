@@ -2,8 +2,9 @@
 import json { Json }
 import storage
 import ./days { Day, deal }
-import ./game { Turn }
-import ./history { History, replay }
+import ./drills { Drill, drill_rival }
+import ./game { Game, Turn }
+import ./history { History, Step, replay }
 import ./lessons { Lesson }
 import ./rivals { Rival }
 
@@ -17,16 +18,24 @@ SavedDay is Json
 data Progress { passed: List<Lesson> = [] }
 Progress is Json
 
+pub type Occasion = day | lesson(Lesson) | drill(Drill, Stage)
+
+// The turn that a drill is judged on stays out of the history, so that the board doesn't move.
+pub type Stage = covered | judged(Step)
+
+// A turn that was taken in the game `before`.
+pub data News { who: Text, before: Game, turn: Turn }
+
 live saved = storage.slot(
   "day",
   SavedDay {},
-  on.outside_change: if @lesson is none { @history = saved_game() },
+  on.outside_change: if @occasion is :day { @history = saved_game() },
 )
 
 live progress = storage.slot("lessons", Progress {})
 
-// While a lesson is being played, the day's game waits in `saved`.
-pub var lesson: Lesson? = none
+// During a lesson or a drill, the day's game waits in `saved`.
+pub var occasion = Occasion.day
 pub var history = saved_game()
 
 // The line that you last picked or pointed at, since this game was opened.
@@ -35,16 +44,40 @@ pub var inspected: Size? = none
 pub live day = @saved.value.day
 pub live has_begun_day = not @saved.value.turns.is_empty()
 pub live days_rival = @saved.value.rival
-pub live rival = if @lesson is none { @days_rival } else { Rival.perfect }
+
+pub live rival: Rival = match @occasion {
+  :day => @days_rival
+  :lesson(_) => :perfect
+  :drill(_, _) => drill_rival
+}
+
+pub live drill: Drill? = if @occasion is :drill(opened, _) { opened } else { none }
+pub live is_covered = @occasion is :drill(_, :covered)
+pub live judged_step: Step? = if @occasion is :drill(_, :judged(step)) { step } else { none }
 pub live passed = @progress.value.passed
 pub live game = @history.now.game
-pub live is_your_turn = @game.mover is :you and not @game.is_over()
+pub live is_your_turn = @game.mover is :you and not @game.is_over() and @judged_step is none
 pub live is_rivals_turn = @game.mover is :rival and not @game.is_over()
 pub live has_won = @game.is_over() and @game.your_lead() > 0
 pub live can_undo = @history.your_last_step() is not none
 
+// A drill's history begins after the threat, so nothing can go back past it.
+pub live news: News? = if @history.steps.last() is some(step) {
+  who = if step.side() is :you { "You" } else { @rival.title }
+  News { who, before: step.before.game, turn: step.turn }
+} else {
+  @drill.map(it => News { who: drill_rival.title, before: it.before, turn: it.last_turn })
+}
+
 pub fn play(turn: Turn) {
-  if @is_your_turn and @history.play(turn) { save() }
+  if not @is_your_turn { return }
+  if @is_covered { judge(turn) } else if @history.play(turn) { save() }
+}
+
+fn judge(turn: Turn) {
+  opened = @drill else return
+  var trial = copy @history
+  if trial.play(turn) { @occasion = :drill(opened, :judged(trial.steps[0])) }
 }
 
 pub fn undo() {
@@ -62,14 +95,21 @@ pub fn start_day(new_day: Day, new_rival: Rival) {
   resume_day()
 }
 
-pub fn resume_day() { open(none, saved_game()) }
+pub fn resume_day() { open(:day, saved_game()) }
 
-pub fn start_lesson(chosen: Lesson) { open(chosen, History(chosen.start())) }
+pub fn start_lesson(chosen: Lesson) { open(:lesson(chosen), History(chosen.start())) }
 
-pub fn inspect(at: Size) { @inspected = at }
+pub fn start_drill(chosen: Drill) {
+  open(:drill(chosen, :covered), History(chosen.position.game))
+}
 
-fn open(chosen: Lesson?, take start: History) {
-  @lesson = chosen
+// You can't help pointing at lines to make a call, and there's no close-up to steer until then.
+pub fn inspect(at: Size) {
+  if not @is_covered { @inspected = at }
+}
+
+fn open(take chosen: Occasion, take start: History) {
+  @occasion = chosen
   @history = start
   @inspected = none
 }
@@ -77,22 +117,24 @@ fn open(chosen: Lesson?, take start: History) {
 fn saved_game() -> History { replay(deal(@saved.value.day), @saved.value.turns) }
 
 fn save() {
-  if @lesson is some(lesson) {
-    if @has_won {
+  match @occasion {
+    :day => @saved.set(SavedDay { day: @day, rival: @rival, turns: @history.turns() })
+    :lesson(lesson) => if @has_won {
       @progress.change(it => if not it.passed.has(lesson) { it.passed.push(lesson) })
     }
-
-    return
+    :drill(_, _) => {}
   }
-
-  @saved.set(SavedDay { day: @day, rival: @rival, turns: @history.turns() })
 }
 
 task answer {
   run while @is_rivals_turn
 
   await sleep(rival_pause)
-  scripted = if @history.steps.is_empty() { @lesson?.rivals_opening() } else { none }
+  scripted = match @occasion {
+    :lesson(lesson) if @history.steps.is_empty() => lesson.rivals_opening()
+    else => none
+  }
+
   turn = scripted else @rival.choose(@history.now, @history.last_turn())
   if not @history.play(turn) { panic("the rival chose a turn that isn't allowed") }
   save()

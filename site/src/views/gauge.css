@@ -43,6 +43,19 @@ small { display: block; color: var(--faint); font-size: .7rem; line-height: 1.2 
 dt { color: var(--faint); font-size: .74rem; white-space: nowrap }
 dd { margin: 0; color: var(--side, var(--ink)); font-size: 1.05rem; font-weight: 700 }
 
+.cover {
+  display: flex;
+  align-items: center;
+  justify-content: center;
+  gap: .4rem;
+  min-height: 4.75rem;
+  margin: .3rem;
+  border-radius: 7px;
+  background: repeating-linear-gradient(135deg, #f5eee0 0 8px, var(--paper) 8px 16px);
+  color: var(--faint);
+  font-size: .8rem;
+}
+
 /* On a phone the gauge has a row to itself, which is wide and should be low. */
 @media (max-width: 30rem) {
   .gauge { grid-template-columns: 5.4rem 8rem; gap: 1.5rem }

@@ -1,4 +1,5 @@
 // A line's urgency dial, and its exact results for moving first, moving second and closing now.
+import icons { Icon }
 import ../closing { note_for }
 import ../heat { ticks_per_coin }
 import ../line { Move }
@@ -77,6 +78,11 @@ pub view Gauge(part: Frozen<Solved>, preview: Move?) {
       <small>"exact lead"</small>
     </div>
   </div>
+}
+
+// This is given nothing about its line, so it has nothing to give away.
+pub view CoveredGauge() {
+  <div class="cover"><Icon name={icons.eye_off}/>"Covered"</div>
 }
 
 view Lead(lead: Int) {

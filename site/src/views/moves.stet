@@ -4,7 +4,14 @@ import ../line { Line, Move }
 import ../words { move_label }
 
 // `on.point` sends the move that's under the pointer or has the focus, so that it can be previewed.
-pub view Moves(line: Line, suggested: Move?, is_enabled: Bool, on.play: Move, on.point: Move?) {
+pub view Moves(
+  line: Line,
+  suggested: Move?,
+  taken: Move?,
+  is_enabled: Bool,
+  on.play: Move,
+  on.point: Move?,
+) {
   <div class="moves">
     for column in 0..=line.people.size - line.served {
       <div>
@@ -13,6 +20,7 @@ pub view Moves(line: Line, suggested: Move?, is_enabled: Bool, on.play: Move, on
             line={line}
             move={move}
             is_suggested={move == suggested}
+            is_taken={move == taken}
             is_enabled={is_enabled}
             on.play={on.play(value)}
             on.point={on.point(value)}
@@ -34,6 +42,7 @@ view MoveButton(
   line: Line,
   move: Move,
   is_suggested: Bool,
+  is_taken: Bool,
   is_enabled: Bool,
   on.play: Move,
   on.point: Move?,
@@ -43,6 +52,7 @@ view MoveButton(
     type="button"
     class="plain move"
     class.suggested={is_suggested}
+    class.taken={is_taken}
     aria-label={move_label(line, move)}
     aria-disabled={not is_enabled}
     data-tip={move_label(line, move)}

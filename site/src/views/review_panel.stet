@@ -24,20 +24,20 @@ pub view ReviewPanel() {
 }
 
 view Onward() {
-  match session.lesson {
-    none => <button
+  match session.occasion {
+    :day => <button
       class="primary"
       on.click={session.start_day(day_after(session.day), session.rival)}
     >
       "Next day"
     </button>
-    some(lesson) if not session.has_won => <button
+    :lesson(lesson) if not session.has_won => <button
       class="primary"
       on.click={session.start_lesson(lesson)}
     >
       "Try again"
     </button>
-    some(lesson) if lesson.next() is some(next) => <button
+    :lesson(lesson) if lesson.next() is some(next) => <button
       class="primary"
       on.click={session.start_lesson(next)}
     >

@@ -1,5 +1,6 @@
 // The scores, what has just happened, and the controls that don't belong to any one line.
 import icons { Icon }
+import ../coaching { ruling }
 import ../session
 import ../words { closing_result, outcome, turn_taken }
 
@@ -12,10 +13,7 @@ pub view Scoreboard() {
       <div class="rival"><dt>{rival}</dt><dd>"{game.score(:rival)}"</dd></div>
     </dl>
     <p class="news" role="status">
-      if session.history.steps.last() is some(step) {
-        who = if step.side() is :you { "You" } else { rival }
-        "{who} {turn_taken(step.before.game, step.turn)}. "
-      }
+      if session.news is some(news) { "{news.who} {turn_taken(news.before, news.turn)}. " }
       <b>{prompt()}</b>
     </p>
     <p id="closing" class="closing">
@@ -26,6 +24,7 @@ pub view Scoreboard() {
         type="button"
         aria-describedby="closing"
         aria-disabled={not session.is_your_turn}
+        class.taken={session.judged_step?.turn is some(:wait)}
         on.click={session.play(:wait)}
       >
         <Icon name={icons.hourglass}/>
@@ -43,7 +42,9 @@ fn prompt() -> Text {
   if game.is_over() { return "{outcome(game.your_lead(), rival)}." }
 
   if session.is_rivals_turn { return "{rival} is thinking…" }
-  if session.history.steps.is_empty() {
+  if session.is_covered { return "Answer or ignore?" }
+  if session.occasion is :drill(drill, :judged(step)) { return "{ruling(drill, step.turn)}." }
+  if session.news is none {
     return "Your clients wear caps. Get them to the big tips, with one move in one line each turn."
   }
 

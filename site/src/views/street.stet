@@ -1,5 +1,6 @@
 // One row of the street: a counter's rules, its line and its gauge.
 import icons { Icon }
+import ../game { Turn }
 import ../hints
 import ../line { Line, Move }
 import ../session
@@ -7,7 +8,7 @@ import ../side { Side }
 import ../signs { advance_sign, bag_sign, swap_sign, title_of }
 import ../solved { Solved }
 import ./figures { Suitcase }
-import ./gauge { Gauge }
+import ./gauge { CoveredGauge, Gauge }
 import ./moves { Moves }
 import ./scene { Scene, describe }
 
@@ -22,7 +23,8 @@ pub view LineRow(at: Size, part: Frozen<Solved>, on.visit) {
     @pointed = none
   }
 
-  // The pointer also enters a line when a dialog closes or the page shifts, and that isn't pointing.
+  // The pointer also enters a line when a dialog closes or the page shifts, and that isn't
+  // pointing.
   var has_just_entered = false
 
   fn arrive() {
@@ -31,6 +33,7 @@ pub view LineRow(at: Size, part: Frozen<Solved>, on.visit) {
   }
 
   line = part.line
+  taken = move_in(session.judged_step?.turn, at)
 
   <section
     class="line {line.counter.name}"
@@ -43,33 +46,36 @@ pub view LineRow(at: Size, part: Frozen<Solved>, on.visit) {
     <Sign line={line}/>
     <div class="board">
       <Flags at={at}/>
-      <Scene line={line} preview={@preview}/>
+      <Scene line={line} preview={if taken is none { @preview } else { taken }}/>
       if line.is_closed() {
         <p class="all-served">{describe(line)}</p>
       } else {
         <Moves
           line={line}
-          suggested={
-            if hints.shown_turn is some(:act(advised, move)) and advised == at {
-              move
-            } else {
-              none
-            }
-          }
+          suggested={move_in(hints.shown_turn, at)}
+          taken={taken}
           is_enabled={session.is_your_turn}
           on.play={session.play(:act(at, value))}
           on.point={@pointed = value}
         />
       }
     </div>
-    <Gauge part={part} preview={@preview}/>
+    if session.is_covered { <CoveredGauge/> } else { <Gauge part={part} preview={@preview}/> }
   </section>
+}
+
+fn move_in(turn: Turn?, line: Size) -> Move? {
+  if turn is some(:act(at, move)) and at == line { move } else { none }
 }
 
 view Flags(at: Size) {
   <div class="flags">
-    if session.is_your_turn and session.history.last_turn() is some(turn) and turn.is_in(at) {
-      <span class="flag rival">"{session.rival.title} moved here"</span>
+    is_fresh = session.is_your_turn or session.judged_step is not none
+    if is_fresh and session.news is some(news) and news.turn.is_in(at) {
+      <span class="flag rival">"{news.who} moved here"</span>
+    }
+    if session.judged_step is some(step) and step.turn.is_in(at) {
+      <span class="flag you">"You played here"</span>
     }
     if hints.advice is some(advice) and advice.turn().is_in(at) {
       <span class="flag advised">"{advice.label()}: play here"</span>

@@ -1,0 +1,88 @@
+import test_tabs { BrowserTab, css, open_tab, wait }
+import ../helpers { open_drill, sentence, take_turns, verdict_on }
+
+with test_tabs
+
+// Whatever draws a gauge, a verdict or advice, whether or not it's in sight.
+const telltales = ".gauge, .needle, .settled, .close-up, .coach, .certainty, .advised, .suggested, "
+  + ".ruling, [data-tip]:not(.move, .spare)"
+
+fn expect_covered(tab: BrowserTab) {
+  expect tab.count(css(telltales)) == 0 and tab.count(css(".cover")) == 5
+  screen = tab.screen().lower_ascii()
+  for word in [
+    "urgen", "go 1st", "go 2nd", "as it stands", "final", "settled", "hurry", "collect", "worth",
+    "≈", "→", "estimate", "solve",
+  ] {
+    expect not screen.contains(word)
+  }
+}
+
+test "nothing gives a drill away, even with Advice on in days and lessons" {
+  set_time_limit(120s)
+  tab = open_tab("/")
+  take_turns(tab, ["Lessons", "Advice", "Solve it exactly", "Show the move"])
+  expect tab.count(css(telltales)) > 5
+  open_drill(tab, each(1, 4, 34))
+  for key in ["s", "m", "u"] { tab.press(key) }
+  expect_covered(tab)
+  for line in ["bakery", "post_office", "pharmacy", "box_office", "station"] {
+    for column in 1..=7 {
+      move = css(".{line} .moves > :nth-child({column}) > :first-child")
+      if tab.count(move) == 0 { continue }
+      tab.hover(move)
+      wait(1s)
+      expect tab.count(css(".{line} .spotlight")) > 0
+      expect_covered(tab)
+    }
+  }
+}
+
+test "a call uncovers the drill's own position, points out your turn, and gets no reply" {
+  tab = open_tab("/")
+  tab.click("Drills")
+  expect tab.texts(css(".news")) == ["Stella left a bag by Abe at the station. Answer or ignore?"]
+  expect sentence(tab) == "If Stella waits too, you win by 11."
+  board = tab.texts(css(".scene, .scores"))
+  take_turns(tab, ["Advance to serve Abe"])
+  expect verdict_on(tab) == [
+    "Right call",
+    "Solved",
+    "Answering is worth +8, and ignoring +6.",
+    "You advanced to serve Abe at the station, which answers the threat. Nothing was better.",
+    "The gauges would answer",
+    "Estimate",
+    "Moving first at the station is worth about 9. The best move elsewhere is worth about 3.5.",
+  ]
+  expect tab.texts(css(".urgency")) == ["≈ 2", "Settled", "≈ 3.5", "≈ 3", "≈ 9"]
+  expect tab.texts(css(".scene, .scores")) == board
+  expect tab.texts(css(".station .flag")) == ["Stella moved here", "You played here"]
+  expect tab.name_of(css(".taken")) == "Advance to serve Abe"
+  expect tab.count(css(".station .spotlight")) == 1
+}
+
+test "a drill takes one call until it's opened afresh" {
+  tab = open_tab("/")
+  open_drill(tab, 34)
+  tab.press("w")
+  judged = tab.texts(css("main"))
+  expect verdict_on(tab)[0] == "Right call" and tab.name_of(css(".taken")) == "Wait"
+  for key in ["u", "w", "s", "m"] { tab.press(key) }
+  tab.press_in("Swap Cy with Bea", "enter")
+  wait(2s)
+  expect tab.texts(css("main")) == judged and tab.is_disabled("Undo")
+  open_drill(tab, 34)
+  expect_covered(tab)
+  tab.click("Swap Cy with Bea")
+  expect verdict_on(tab)[0] == "Wrong call"
+}
+
+test "the close-up opens on the threatened line, wherever you made your call" {
+  tab = open_tab("/")
+  tab.click("Bakery close-up")
+  open_drill(tab, 4)
+  take_turns(tab, ["Leave a bag by Bea"])
+  expect tab.texts(css(".close-up h2")) == ["Post office"]
+  tab.hover(css(".pharmacy .scene"))
+  expect tab.texts(css(".close-up h2")) == ["Pharmacy"]
+}
