@@ -2,7 +2,6 @@ import icons { Icon }
 import widgets/shortcuts
 import widgets/tooltips
 import ./commands { all_commands, run }
-import ./drills { drill_of }
 import ./hints
 import ./lessons { Lesson }
 import ./session
@@ -86,7 +85,7 @@ view Masthead() {
       } else {
         <button type="button" on.click={session.resume_day()}>"Back to day {session.day}"</button>
       }
-      <button type="button" on.click={if drill_of(1) is some(drill) { session.start_drill(drill) }}>
+      <button type="button" on.click={_ = session.start_drill_above(0)}>
         <Icon name={icons.target}/>"Drills"
       </button>
       <button type="button" on.click={@is_choosing = true}>

@@ -84,3 +84,8 @@ pub fn open_drill(tab: BrowserTab, day: Int) {
 pub fn verdict_on(tab: BrowserTab) -> List<Text> {
   tab.texts(css(":is(.ruling, .reading) :is(h2, h3, .certainty, p)"))
 }
+
+// The tallies, and the button for missed drills.
+pub fn record_on(tab: BrowserTab) -> List<Text> {
+  tab.texts(css(".tallies li, .drills .controls > :first-child"))
+}

@@ -7,10 +7,12 @@ import ./drills { Call }
 pub data FirstCall { made: Call, right: Call }
 pub FirstCall is Json
 
-// `missed` is in the order of the drills' latest calls, with the oldest first.
+// `missed` is in the order of the drills' latest calls, with the oldest first. It takes a tenth of
+// a second to find that a day has no drill, so `without_drill` saves doing that twice.
 pub type Record {
   pub readonly first_calls: Map<Day, FirstCall> = Map(),
   pub readonly missed: List<Day> = [],
+  without_drill: Set<Day> = Set(),
 }
   // Nothing changes a first call, or takes it back.
   claim every method {
@@ -37,6 +39,7 @@ pub fn Record.add(edit self, day: Day, made: Call, right: Call) {
         == old @called_right(kind) + (if is_first and made == right == kind { 1 } else { 0 })
   }
 
+  claim identical(@without_drill, old @without_drill)
   claim @missed.has(day) == (made != right)
   claim @missed
     == (old @missed).filter(other => other != day) + if made == right { [] } else { [day] }
@@ -55,3 +58,26 @@ pub fn Record.called(self, kind: Call) -> Int {
 pub fn Record.called_right(self, kind: Call) -> Int {
   @first_calls.values().count(first => first.right == kind and first.made == kind)
 }
+
+pub fn Record.note_no_drill(edit self, day: Day) {
+  claim identical(self, Record { ..old self, without_drill: @without_drill })
+
+  @without_drill.add(day)
+}
+
+// The lowest day above this number that may have a drill that you haven't called.
+pub fn Record.untried_above(self, number: Int) -> Day? {
+  require number >= 0
+  claim if result is some(day) { day > number and not @has_tried(day) }
+  claim every day: Day {
+    if day > number and not @has_tried(day) { result is some(lowest) and lowest <= day }
+  }
+
+  for before in number..Int.max_value() {
+    if not @has_tried(before + 1) { return before + 1 }
+  }
+
+  none
+}
+
+fn Record.has_tried(self, day: Day) -> Bool { @first_calls.has(day) or @without_drill.has(day) }

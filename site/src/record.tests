@@ -26,3 +26,11 @@ test "a record agrees with a plain log of every call, and comes back from a save
 
   expect json.try_decode<Record>(json.encode(record)) == record
 }
+
+test "the next day to try is the lowest that's neither called nor known to have no drill" {
+  var record = Record()
+  for day in [1, 2, 5, Int.max_value()] { record.add(day, :answer, :ignore) }
+  record.note_no_drill(3)
+  expect [0, 3, 4, 6].map(number => record.untried_above(number) else 0) == [4, 4, 6, 7]
+  expect record.untried_above(Int.max_value() - each(0, 1)) is none
+}

@@ -2,10 +2,11 @@
 import json { Json }
 import storage
 import ./days { Day, deal }
-import ./drills { Drill, drill_rival }
+import ./drills { Drill, drill_of, drill_rival }
 import ./game { Game, Turn }
 import ./history { History, Step, replay }
 import ./lessons { Lesson }
+import ./record { Record }
 import ./rivals { Rival }
 
 // The pause lets your own move finish sliding before the rival's begins.
@@ -34,6 +35,9 @@ live saved = storage.slot(
 
 live progress = storage.slot("lessons", Progress {})
 
+// A slot, and not `storage.records`, since a change to it starts from what any tab saved last.
+live calls = storage.slot("drills", Record())
+
 // During a lesson or a drill, the day's game waits in `saved`.
 pub var occasion = Occasion.day
 pub var history = saved_game()
@@ -55,6 +59,7 @@ pub live drill: Drill? = if @occasion is :drill(opened, _) { opened } else { non
 pub live is_covered = @occasion is :drill(_, :covered)
 pub live judged_step: Step? = if @occasion is :drill(_, :judged(step)) { step } else { none }
 pub live passed = @progress.value.passed
+pub live record = @calls.value
 pub live game = @history.now.game
 pub live is_your_turn = @game.mover is :you and not @game.is_over() and @judged_step is none
 pub live is_rivals_turn = @game.mover is :rival and not @game.is_over()
@@ -77,7 +82,10 @@ pub fn play(turn: Turn) {
 fn judge(turn: Turn) {
   opened = @drill else return
   var trial = copy @history
-  if trial.play(turn) { @occasion = :drill(opened, :judged(trial.steps[0])) }
+  if not trial.play(turn) { return }
+  (number, made, right) = (opened.day, opened.call_of(turn), opened.right_call())
+  @calls.change(it => it.add(number, made, right))
+  @occasion = :drill(opened, :judged(trial.steps[0]))
 }
 
 pub fn undo() {
@@ -99,8 +107,25 @@ pub fn resume_day() { open(:day, saved_game()) }
 
 pub fn start_lesson(chosen: Lesson) { open(:lesson(chosen), History(chosen.start())) }
 
-pub fn start_drill(chosen: Drill) {
+// Returns false, and leaves the board as it is, if that day has no drill.
+pub fn start_drill(number: Day) -> Bool {
+  chosen = drill_of(number) else {
+    @calls.change(it => it.note_no_drill(number))
+    return false
+  }
+
   open(:drill(chosen, :covered), History(chosen.position.game))
+  true
+}
+
+// Opens the lowest drill above this number that you haven't called. It's false if the days run out.
+pub fn start_drill_above(number: Int) -> Bool {
+  var tried = number
+  loop {
+    next = @record.untried_above(tried) else return false
+    if start_drill(next) { return true }
+    tried = next
+  }
 }
 
 // You can't help pointing at lines to make a call, and there's no close-up to steer until then.

@@ -1,40 +1,75 @@
-// Says which drill this is, and opens others.
+// Says which drill this is and how you've done so far, and opens other drills.
 import ../days { Day }
-import ../drills { drill_of }
+import ../drills { Call }
 import ../session
 import ../words { bad_number }
 
 pub view DrillBar(day: Day) {
-  <section class="panel drills" aria-label="Drill" tabindex="-1">
-    <h2>"Drill {day}"</h2>
-    <NumberForm key={day} day={day}/>
-  </section>
-}
-
-view NumberForm(day: Day) {
   var typed: Day? = day
-  var refused: Day? = none
+  var refusal: Text? = none
 
-  fn open() {
-    if drill_of(@typed else return) is some(drill) {
-      session.start_drill(drill)
-    } else {
-      @refused = @typed
+  task follow_the_drill {
+    restart on day
+
+    start_over(day)
+  }
+
+  fn start_over(number: Day) {
+    @typed = number
+    @refusal = none
+  }
+
+  fn open(number: Day) {
+    if not session.start_drill(number) {
+      @refusal = "Day {number} has no drill."
+      return
     }
+
+    start_over(number)
+
+    // In the field, the keys wouldn't work and a phone's keyboard would hide the lines.
+    Window.focus("drills")
   }
 
-  <form on.submit={open()}>
-    <input
-      inputmode="numeric"
-      aria-label="Drill number"
-      aria-invalid={@typed is none}
-      value={edit @typed}
-    />
-    <button disabled={@typed is none}>"Open"</button>
-  </form>
-  if @typed is none {
-    <p class="refusal" role="alert">{bad_number}</p>
-  } else if @refused is some(number) and number == @typed {
-    <p class="refusal" role="alert">"Day {number} has no drill."</p>
+  fn open_next() {
+    if not session.start_drill_above(day) { @refusal = "There are no more drills above this one." }
   }
+
+  record = session.record
+
+  <section id="drills" class="panel drills" aria-label="Drill" tabindex="-1">
+    <h2>"Drill {day}"</h2>
+    <ul class="tallies">
+      for kind in Call.all {
+        <li>
+          "Threats to {kind.name}: {record.called_right(kind)} of {record.called(kind)} right"
+        </li>
+      }
+    </ul>
+    <form on.submit={open(@typed else return)}>
+      <input
+        inputmode="numeric"
+        aria-label="Drill number"
+        aria-invalid={@typed is none}
+        value={edit @typed}
+        on.input={@refusal = none}
+      />
+      <button disabled={@typed is none}>"Open"</button>
+    </form>
+    <div class="controls">
+      <button
+        type="button"
+        disabled={record.missed.is_empty()}
+        on.click={open(session.record.missed.first() else return)}
+      >
+        "Missed ({record.missed.size})"
+      </button>
+      <button type="button" class="primary" on.click={open_next()}>"Next drill"</button>
+    </div>
+    if @typed is none {
+      <p class="refusal" role="alert">{bad_number}</p>
+    } else if @refusal is some(sentence) {
+      <p class="refusal" role="alert">{sentence}</p>
+    }
+  </section>
 }
