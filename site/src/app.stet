@@ -44,7 +44,7 @@ view Page() {
           <Question drill={drill}/>
         } else {
           if session.occasion is :drill(drill, :judged(step)) {
-            <Verdict drill={drill} step={step}/>
+            <Verdict drill={drill} step={step} on.play_out={session.play_out()}/>
           } else {
             <CoachPanel/>
           }

@@ -71,6 +71,20 @@ pub fn take_turns(tab: BrowserTab, labels: [Str]) {
   }
 }
 
+pub fn follow_the_solver(tab: BrowserTab) {
+  while tab.count(css(".review")) == 0 {
+    tab.click("Solve it exactly")
+    if tab.is_visible("Show the move") {
+      tab.click("Show the move")
+      tab.click(css(".suggested"))
+    } else {
+      tab.click(if tab.is_visible("End day") { "End day" } else { "Wait" })
+    }
+
+    wait(2s)
+  }
+}
+
 // The sentence by the Wait button, which is empty when there isn't one.
 pub fn sentence(tab: BrowserTab) -> Text { tab.texts(css(".closing")).join("") }
 

@@ -5,13 +5,14 @@ import ./game { Game, Turn }
 import ./position { most_urgent_first }
 import ./session
 
-// Advice would give a lesson away, so there it starts switched off.
+// Advice would give a lesson away, so there it starts switched off. A drill that's played out
+// shares that switch.
 var wants_advice_on_days = true
 var wants_advice_in_lessons = false
 
 pub live wants_advice = match session.occasion {
   :day => @wants_advice_on_days
-  :lesson(_) => @wants_advice_in_lessons
+  :lesson(_) | :drill(_, :played_out) => @wants_advice_in_lessons
   :drill(_, _) => false
 }
 
@@ -22,7 +23,7 @@ var asked_for_move: Game? = none
 pub live briefing: Briefing? = if not @wants_advice or not session.is_your_turn {
   none
 } else {
-  brief(session.history, @asked_to_solve)
+  brief(session.history, @asked_to_solve, lead_in: session.drill?.last_turn)
 }
 
 pub live advice: Advice? = @briefing?.advice

@@ -22,7 +22,7 @@ Progress is Json
 pub type Occasion = day | lesson(Lesson) | drill(Drill, Stage)
 
 // The turn that a drill is judged on stays out of the history, so that the board doesn't move.
-pub type Stage = covered | judged(Step)
+pub type Stage = covered | judged(Step) | played_out
 
 // A turn that was taken in the game `before`.
 pub data News { who: Text, before: Game, turn: Turn }
@@ -51,7 +51,7 @@ pub live days_rival = @saved.value.rival
 
 pub live rival: Rival = match @occasion {
   :day => @days_rival
-  :lesson(_) => :perfect
+  :lesson(_) | :drill(_, :played_out) => :perfect
   :drill(_, _) => drill_rival
 }
 
@@ -86,6 +86,12 @@ fn judge(turn: Turn) {
   (number, made, right) = (opened.day, opened.call_of(turn), opened.right_call())
   @calls.change(it => it.add(number, made, right))
   @occasion = :drill(opened, :judged(trial.steps[0]))
+}
+
+pub fn play_out() {
+  :drill(opened, :judged(step)) = @occasion else return
+  @occasion = :drill(opened, :played_out)
+  play(step.turn)
 }
 
 pub fn undo() {

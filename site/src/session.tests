@@ -1,4 +1,5 @@
 import test_tabs { css, open_tab, wait }
+import ./helpers { follow_the_solver, open_drill, take_turns }
 
 with test_tabs
 
@@ -58,6 +59,38 @@ test "two tabs share one game, and the rival answers each turn once" {
   wait(3s)
   expect first.texts(css(".scene")) == second.texts(css(".scene"))
   expect first.texts(css(".scores dd")) == ["23", "15"] and first.is_visible("Your turn.")
+}
+
+test "a drill, even one that's won, leaves the saved day and the passed lessons alone" {
+  set_time_limit(120s)
+  tab = open_tab("/")
+
+  // The rival is still thinking when the drill opens.
+  tab.click("Advance to serve Ada")
+  before = tab.stored(:local, "day")
+  take_turns(tab, ["Drills"])
+  open_drill(tab, 4)
+  tab.press("u")
+  take_turns(tab, ["Leave a bag by Bea", "Play it out", "Undo", "Advice"])
+  follow_the_solver(tab)
+  expect tab.is_visible("You win by 6")
+  expect tab.stored(:local, "day") == before and tab.stored(:local, "lessons") is none
+  take_turns(tab, ["Back to day 1"])
+  expect tab.is_visible("Day 1, against Juno, who answers every threat")
+  expect tab.texts(css(".scores dd"))[0] == "13" and tab.is_visible("Juno moved here")
+}
+
+test "a drill stays as it is while another tab plays the day, and then gives way to that day" {
+  set_time_limit(120s)
+  (drilling, playing) = (open_tab("/"), open_tab("/"))
+  drilling.click("Drills")
+  stages: List<Str> = ["Wait", "Play it out"]
+  take_turns(drilling, stages[..each(0, 1, 2)])
+  before = drilling.texts(css("main"))
+  take_turns(playing, ["Advance to serve Ada"])
+  expect drilling.texts(css("main")) == before
+  drilling.click("Back to day 1")
+  expect drilling.texts(css(".scene, .scoreboard")) == playing.texts(css(".scene, .scoreboard"))
 }
 
 // The turns of a whole game as the first release saved them, with every kind of move in every line.

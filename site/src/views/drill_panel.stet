@@ -15,7 +15,7 @@ pub view Question(drill: Drill) {
   </section>
 }
 
-pub view Verdict(drill: Drill, step: Step) {
+pub view Verdict(drill: Drill, step: Step, on.play_out) {
   call = drill.call_of(step.turn)
   remark = gauges_remark(drill)
 
@@ -35,6 +35,9 @@ pub view Verdict(drill: Drill, step: Step) {
     <div class="reading">
       <header><h3>{remark.headline}</h3><span class="certainty">"Estimate"</span></header>
       <p>{remark.detail}</p>
+    </div>
+    <div class="controls">
+      <button type="button" on.click={on.play_out()}>"Play it out"</button>
     </div>
   </section>
 }

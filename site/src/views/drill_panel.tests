@@ -1,5 +1,5 @@
 import test_tabs { BrowserTab, css, open_tab, wait }
-import ../helpers { open_drill, sentence, take_turns, verdict_on }
+import ../helpers { follow_the_solver, open_drill, record_on, sentence, take_turns, verdict_on }
 
 with test_tabs
 
@@ -85,4 +85,47 @@ test "the close-up opens on the threatened line, wherever you made your call" {
   expect tab.texts(css(".close-up h2")) == ["Post office"]
   tab.hover(css(".pharmacy .scene"))
   expect tab.texts(css(".close-up h2")) == ["Pharmacy"]
+}
+
+test "a drill is played out against Prudence, from your turn and no earlier" {
+  set_time_limit(120s)
+  tab = open_tab("/")
+  open_drill(tab, 4)
+  tab.click("Leave a bag by Bea")
+  record = record_on(tab)
+  tab.click("Play it out")
+  expect tab.texts(css(".news")) == ["You left a bag by Bea at the station. Prudence is thinking…"]
+  expect not tab.is_checked("Advice")
+  take_turns(tab, ["Advice"])
+  follow_the_solver(tab)
+
+  // Earlier in that day, advancing to serve Max cost 2.
+  expect tab.texts(css(".review h2")) == ["You win by 6"]
+  expect tab.has_text(css(".review"), "You played perfectly.")
+  expect tab.texts(css(".review button")) == ["Receipts"]
+  while tab.is_enabled("Undo") { tab.click("Undo") }
+  wait(2s)
+  expect tab.texts(css(".scores dd")) == ["29", "8"] and tab.count(css(".gauge")) == 5
+  expect tab.texts(css(".news")) == ["Stella swapped Ida with Gia at the post office. Your turn."]
+  expect tab.texts(css(".post_office .flag.rival")) == ["Stella moved here"]
+  take_turns(tab, ["Swap Lou with Hal"])
+  expect tab.has_text(css(".news"), "Prudence") and verdict_on(tab).is_empty()
+  expect record_on(tab) == record
+}
+
+test "a retry goes back to the drill's position, where the coach still sees the threat" {
+  set_time_limit(120s)
+  tab = open_tab("/")
+  tab.click("Drills")
+  take_turns(tab, ["Wait", "Play it out", "Advice"])
+  follow_the_solver(tab)
+  expect tab.texts(css(".slip button")) == ["Retry turn 1"]
+  tab.click("Retry turn 1")
+  expect tab.is_disabled("Undo") and tab.texts(css(".advice h3")) == ["Answer at the station"]
+  tab.click("Advance to serve Abe")
+  expect record_on(tab)
+    == ["Threats to answer: 0 of 1 right", "Threats to ignore: 0 of 0 right", "Missed (1)"]
+  tab.click("Missed (1)")
+  wait(2s)
+  expect_covered(tab)
 }

@@ -43,7 +43,10 @@ view Onward() {
     >
       "Next lesson"
     </button>
-    else => <button class="primary" on.click={session.resume_day()}>"Play a full day"</button>
+    :lesson(_) => <button class="primary" on.click={session.resume_day()}>"Play a full day"</button>
+
+    // The drill's own bar has the way onward.
+    :drill(_, _) => {}
   }
 }
 

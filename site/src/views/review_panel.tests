@@ -1,20 +1,7 @@
-import test_tabs { BrowserTab, css, open_tab, wait }
+import test_tabs { css, open_tab, wait }
+import ../helpers { follow_the_solver }
 
 with test_tabs
-
-fn follow_the_solver(tab: BrowserTab) {
-  while tab.count(css(".review")) == 0 {
-    tab.click("Solve it exactly")
-    if tab.is_visible("Show the move") {
-      tab.click("Show the move")
-      tab.click(css(".suggested"))
-    } else {
-      tab.click(if tab.is_visible("End day") { "End day" } else { "Wait" })
-    }
-
-    wait(2s)
-  }
-}
 
 fn total(numbers: [Text]) -> Int {
   numbers.sum(number => number.to_int() else panic("not a number"))
