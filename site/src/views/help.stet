@@ -63,6 +63,26 @@ pub view Help(on.close) {
         <b>"ignore it."</b>
       </li>
     </ul>
+    <h3>"Drill yourself on threats"</h3>
+    <ul>
+      <li>
+        "A threat is a rival's move that leaves its line unsettled. A drill shows you one with the "
+        "gauges covered, and you take one turn. A move in that line "<b>"answers"</b>
+        " it, and any other turn, even a wait, "<b>"ignores"</b>" it."
+      </li>
+      <li>
+        "Each call is worth the final lead that its best turn gives with perfect play, and the "
+        "higher is right. So a poor move can still be the right call."
+      </li>
+      <li>
+        "Only your first call on a drill counts in the record. A drill is "<b>"missed"</b>
+        " while your latest call on it is wrong. To call again, open it afresh."
+      </li>
+      <li>
+        "After the verdict you can "<b>"play it out"</b>" against Prudence. Nothing that you play "
+        "there is a call, and your day's game waits for you throughout."
+      </li>
+    </ul>
     <h3>"Keys"</h3>
     <shortcuts.Sheet class="keys" commands={all_commands}/>
     <footer><button type="button" class="primary" on.click={on.close()}>"Got it"</button></footer>

@@ -68,3 +68,16 @@ test "the help explains the sentence by Wait, and that a settled line may still 
   expect tab.has_text(css(".help"), "whoever goes first, but it may still need a move")
   expect tab.has_text(css(".help"), "the sentence by the Wait button says who would win then")
 }
+
+test "the help explains drills" {
+  tab = open_tab("/")
+  tab.click("How to play")
+  for words in [
+    "A move in that line answers it, and any other turn, even a wait, ignores it",
+    "a poor move can still be the right call",
+    "Only your first call on a drill counts",
+    "Nothing that you play there is a call",
+  ] {
+    expect tab.has_text(css(".help"), words)
+  }
+}
