@@ -94,3 +94,7 @@ h2, h3 { font-family: var(--font-heading) }
   .controls button { padding-inline: .5rem }
   .controls svg { display: none }
 }
+
+@media (max-width: 24rem) {
+  .masthead .controls button { flex-basis: 40% }
+}

@@ -17,3 +17,9 @@ form { display: flex; flex-direction: row; gap: .4rem; margin: 0 }
 form input { width: 5rem }
 form button { border: 1px solid #d3c5ab; background: white }
 .refusal { width: 100%; text-align: end }
+
+@media (max-width: 30rem) {
+  .drills h2 { font-size: 1.3rem }
+  form, form input, .controls { flex: auto }
+  .refusal { text-align: start }
+}

@@ -5,7 +5,10 @@ import ../session
 import ../words { bad_number }
 
 pub view DrillBar(day: Day) {
-  var typed: Day? = day
+  // A field that's tied to a number would warn of unsaved text, if you left a bad one and played
+  // on.
+  var typed = "{day}"
+  live wanted: Day? = if @typed.trim().to_int() is some(number) { Day.of(number) } else { none }
   var refusal: Text? = none
 
   task follow_the_drill {
@@ -15,7 +18,7 @@ pub view DrillBar(day: Day) {
   }
 
   fn start_over(number: Day) {
-    @typed = number
+    @typed = "{number}"
     @refusal = none
   }
 
@@ -46,15 +49,15 @@ pub view DrillBar(day: Day) {
         </li>
       }
     </ul>
-    <form on.submit={open(@typed else return)}>
+    <form on.submit={open(@wanted else return)}>
       <input
         inputmode="numeric"
         aria-label="Drill number"
-        aria-invalid={@typed is none}
+        aria-invalid={@wanted is none}
         value={edit @typed}
         on.input={@refusal = none}
       />
-      <button disabled={@typed is none}>"Open"</button>
+      <button disabled={@wanted is none}>"Open"</button>
     </form>
     <div class="controls">
       <button
@@ -66,7 +69,7 @@ pub view DrillBar(day: Day) {
       </button>
       <button type="button" class="primary" on.click={open_next()}>"Next drill"</button>
     </div>
-    if @typed is none {
+    if @wanted is none {
       <p class="refusal" role="alert">{bad_number}</p>
     } else if @refusal is some(sentence) {
       <p class="refusal" role="alert">{sentence}</p>

@@ -166,3 +166,35 @@ test "a key that's typed in the number's field isn't a call" {
   tab.press_in("Drill number", "w")
   expect tab.count(css(".cover")) == 5
 }
+
+test "playing on from a bad number raises no other alarm" {
+  tab = open_tab("/")
+  tab.click("Drills")
+  tab.type("Drill number", "x")
+  take_turns(tab, ["Wait", "Play it out", "Next drill"])
+  expect not tab.screen().contains("You had typed") and tab.count(css(".refusal")) == 0
+}
+
+// Each width but the first is the narrowest that has its layout.
+test "every stage of a drill fits every layout, even with the longest number" {
+  set_time_limit(120s)
+  tab = open_tab("/")
+  open_drill(tab, Int.max_value() - 1)
+  for label in ["Open", "Wait", "Next drill", "Play it out"] {
+    take_turns(tab, [label])
+    for width in [320, 481, 833, 1185] {
+      tab.resize(width, 740)
+      expect not tab.overflows_horizontally(css("html, .panel, .panel button, .line, .cover"))
+    }
+  }
+}
+
+test "on a phone, a call in the last line brings the verdict and Next drill into view" {
+  tab = open_tab("/")
+  tab.resize(320, 740)
+  take_turns(tab, ["Drills", "Advance to serve Abe"])
+  bar = tab.bounding_box(css(".scoreboard"))
+  for box in tab.bounding_boxes(css(".ruling, .drills .primary")) {
+    expect box.y >= bar.y + bar.height and box.y + box.height <= 740.0
+  }
+}
