@@ -4,7 +4,7 @@ import ./coach { estimate, threat_after }
 import ./days { Day, deal }
 import ./game { Game, Turn }
 import ./gauges { ranked_turns, urgency_at, urgency_elsewhere }
-import ./perfect_play { best_lead_in, falls_short }
+import ./perfect_play { best_lead_in, falls_short, matches_the_game }
 import ./position { Position }
 import ./rivals { Rival }
 import ./search { best_lead_among }
@@ -133,4 +133,8 @@ pub proof fn judges_fairly(drill: Drill, turn: Turn) {
   claim if game.after(turn) is some(next) and drill.call_of(turn) != drill.right_call() {
     -best_lead_in(next) <= best_lead_in(game) - 2
   }
+
+  // The better call is worth the game's own best lead.
+  matches_the_game(game)
+  prove best_lead_in(game) == max(drill.answering, drill.ignoring)
 }

@@ -61,6 +61,9 @@ pub fn Record.called_right(self, kind: Call) -> Int {
 
 pub fn Record.note_no_drill(edit self, day: Day) {
   claim identical(self, Record { ..old self, without_drill: @without_drill })
+  claim every other: Day {
+    @without_drill.has(other) == (other == day or (old @without_drill).has(other))
+  }
 
   @without_drill.add(day)
 }
