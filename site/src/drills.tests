@@ -1,6 +1,7 @@
 import ./coach { work_out }
 import ./heat { ticks_per_coin }
 import ./helpers { legal_turns }
+import ./history { History }
 import ./words { turn_taken }
 
 fn summary(day: Day) -> Text {
@@ -48,4 +49,15 @@ test "each call is worth what its best turn gives" {
   }
 
   expect drill.call_of(:wait) is :ignore
+}
+
+// These take the longest searches of the first 4,000 days.
+test "on the hardest drills, every turn gets a mark that agrees with the calls" {
+  set_time_limit(120s)
+  drill = drill_of(each(1242, 1786, 3805)) else panic("that day has no drill")
+  for turn in legal_turns(drill.position.game) {
+    var history = History(drill.position.game)
+    expect history.play(turn)
+    expect history.steps[0].mark?.best_lead == max(drill.answering, drill.ignoring)
+  }
 }
