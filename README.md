@@ -8,6 +8,11 @@ A game in a web page, drawn in HTML and SVG. You and a rival hold places for cli
 
 It's written in Stet, whose pages are experimental. It has only been tried in Chromium.
 
+## Open questions
+
+- **Should pointing at a line in a covered drill steer the close-up?** It doesn't, since you can hardly call without pointing. So the verdict's close-up always opens on the threatened line.
+- **Should a drill be kept from someone who plays its day?** Day N against Stella can reach drill N's position with the gauges showing. Nothing stops that, and a call on it still counts.
+
 ## How to play
 
 Each place has a tip, which goes to the side whose client is served there. Whoever collects more wins. On your turn, press a button under a line, or wait. Pointing at a button previews its move. A key that's held down acts once.
@@ -25,12 +30,12 @@ When nobody in a line has an excuse left, they're all served. Two waits in a row
 - **Go 1st** and **Go 2nd** are your final lead in a line that's played perfectly and by itself, with waiting allowed. They belong to the line alone, and never follow a wait, so after your own wait the rival may end the day and leave you less.
 - **As it stands** is your final lead in an open line if everyone were served where they stand, counting those already served. A closed line shows only **Final**.
 - A **settled** line ends the same way whoever moves first, but it may still need a move. It reads **collect N** if it stands N below its Go 2nd, and otherwise **no hurry**, even when your rival has something to collect.
-- On your turn, **a sentence by the Wait button** gives the result of closing time, such as "If Juno waits too, you win by 7." Waiting takes one press, with no question. The sentence and the gauges show in days and lessons, with Advice on or off.
+- On your turn, **a sentence by the Wait button** gives the result of closing time, such as "If Juno waits too, you win by 7." Waiting takes one press, with no question. The sentence and the gauges show in days and lessons, with Advice on or off. A drill has the sentence too, except at its verdict, when you can't wait.
 - **Urgency** estimates the worth of moving there first. It's the line's temperature, from combinatorial game theory, and the close-up draws its thermograph.
 - **The coach** advises from the gauges, since that's the method that you can learn, and calls this an estimate. Press *Solve it exactly* and it searches the combined game. It says to ignore a threat only if another gauge is higher. It also marks each turn that you take. Undoing back to the game that was last solved may show "Solved" again, since that's true of it.
 - There are five **lessons**, four **rivals** and numbered **days**. Two days may deal the same lines.
 - The browser keeps the day's game and the lessons that you've passed, and its tabs share them. New game, Next day, Retry and Undo drop turns without asking, and a lesson that's under way isn't kept. A day is short, and can be dealt again by its number.
-- Until you pick or point at a line, the **close-up** shows the advised line if Advice is on, or else a drill's threatened line. That starts over with each day, lesson or drill that you open.
+- Until you pick or point at a line, the **close-up** shows the advised line if Advice is on, or else a drill's threatened line. That starts over with each day, lesson or drill that you open. While Advice is on but names no line, it shows the most urgent.
 - A move that leaves a settled line settled previews as "Settled". A bad number for a day or a drill gets a sentence that says why.
 
 ## Drills
@@ -40,7 +45,7 @@ When nobody in a line has an excuse left, they're all served. Two waits in a row
 - **Drills** opens the lowest drill that you haven't called, and **Next drill** the next such above this one. You can also type a number and open it. If its day has no drill, a sentence says so, and the board stays.
 - **Until you call,** the gauges, the close-up and all advice are covered. Pointing at a move still previews where people go.
 - **The verdict** comes after one turn, to which nobody replies. The board stays at the drill's position, uncovered, with your turn pointed out. Labeled Solved, it says whether the call was right, what each call is worth, and your turn's mark. Labeled Estimate, it says whether the gauges would answer, ignore or can't choose. To call again, open the drill afresh.
-- **Play it out** goes on from your turn against Prudence, as in a lesson. Undo, Retry and the review go back no further than the drill's position, and nothing played there is a call.
+- **Play it out** goes on from your turn against Prudence, as in a lesson, and shares the lessons' Advice switch. Undo, Retry and the review go back no further than the drill's position, and nothing played there is a call.
 - **The record** tallies your first call on each drill, by which call was right. A drill is **missed** while your latest call on it is wrong, and Missed opens the one whose latest call is oldest.
 - The browser keeps the record and the missed drills, and its tabs share them. A drill that's under way isn't kept, and drills never change your day or your passed lessons.
 
@@ -62,6 +67,9 @@ These are proved, for calls that return. It isn't proved that the code never pan
 - **Undo and retry bring back the earlier game,** with its turns and marks. Undo goes to just before your last turn, whether or not the rival has answered (`History.undo`, `undo_restores`, `retry_restores`).
 - **Replaying a game's turns from the same start gives the same game.** A replay stops at the first turn that isn't allowed, and no sooner (`replays_as_it_was`, `replay`).
 - **Each served client has one receipt, and nobody else has any.** It has their place's tip and their side, and each side's receipts add up to its score (`receipts`). This supposes that no counter has two lines, and that no rival is called "You".
+- **A drill's verdict is exact.** It's your turn, Stella's last move has left its line unsettled, each call's worth is the best that its turns give with perfect play, and the two differ by 2 or more (`Drill`). "Right call" is said just when your turn is of the kind that's worth more (`ruling`). So a best turn is never a wrong call, and a wrong call always costs at least 2 (`judges_fairly`). This search has no budget, so it never falls back on an estimate.
+- **The gauges "would answer" just when the threatened line is more urgent than every other,** and "would ignore" just when another is more urgent (`Drill.gauges_call`).
+- **A record counts each drill once, by the first call that it's given.** Nothing changes that call, and a later one leaves both tallies alone. A wrong call puts its drill last among the missed, and a right one takes it off (`Record`, `Record.add`).
 
 These are only tested.
 
@@ -72,6 +80,9 @@ These are only tested.
 - That no rival waits when that would make a Go 1st too low.
 - That *Solve it exactly* gives solved advice, and that turns get marks. The claims would allow a coach that never solved anything. The hardest days that were found take under a third of the search's budget. If it ran out, the advice would stay an estimate and the turn wouldn't be marked.
 - All that the page shows, including that it draws the proved figures and labels in the right places, and each counter's sign. That takes in the wording of the sentence by Wait, that no button jumps as it comes and goes, and that a gauge's figures and words follow its own line alone. A gauge's preview of the move that you're pointing at isn't one of those, and only shows on your turn.
+- That drill N is the first such threat of day N as it's played against Stella, and which drill each button opens. Days 1 to 100 are counted. It's proved that a position is only passed over if it has no threat or its calls are too close (`drill_at`), and that the next day tried is the lowest that's neither called nor noted as having no drill (`Record.untried_above`).
+- That a covered drill gives nothing away. A covered gauge is drawn without its line, hints.stet has a claim that there's no advice, and a test points at moves and presses the keys.
+- That the page gives the record one call for each drill that's opened and called, and none from a game that's played out, and that drills leave the saved day and lessons alone. drill_sessions.tests drives two tabs beside a model. A browser has no lock on its storage, so if two tabs saved within a few milliseconds, one call could be lost.
 - That the buttons and keys undo, retry and save, and that no day or lesson has a counter twice.
 - The rivals, the fairness of the deals, and the lessons.
 
@@ -87,9 +98,9 @@ It's all in site/src.
 | What "exact" means | perfect_play, and splitting, which proves the bounds that let the search solve a whole day, and settled, for when no line is urgent |
 | The solvers | solved for one line, heat for its urgency, and position and search for the combined game |
 | The coach | gauges, closing for what a wait puts at stake, coach, briefing, coaching, history, review |
-| What there is to play | days, openings, lessons, rivals, and golden/, which has the pinned deals and saved game |
+| What there is to play | days, openings, lessons, rivals, drills and their record, and golden/, which has the pinned deals and saved game |
 | The page | session and hints have its state, and app and views/ draw it |
 
-A save has a day's number, a rival and the turns, and needs no version yet. **Any later change to a deal, a rule or what's saved must bring an old save back as the same game.**
+A save has a day's number, a rival and the turns, and needs no version yet. **Any later change to a deal, a rule or what's saved must bring an old save back as the same game.** The drills' record is saved apart from it. That has each first call, which call was right, the missed drills and the days that were found to have no drill, so a change to the estimate or to Stella would put it out of date.
 
-It uses Stet's look, icons, dialog, tabs, tooltips, shortcuts and data table. It leaves out extra/undo, since the review and saving need the list of turns anyway, and toasts, since the rival's last move should stay in view. The lessons are buttons and not tabs, since pressing one starts a game.
+It uses Stet's look, icons, dialog, tabs, tooltips, shortcuts and data table. It leaves out extra/undo, since the review and saving need the list of turns anyway, and toasts, since the rival's last move should stay in view. The lessons are buttons and not tabs, since pressing one starts a game. The drills' two tallies are sentences, and not a table.
