@@ -80,6 +80,9 @@ test "a swap is previewed, and then draws each person in the other's place" {
 
 test "undo restores the start, whether or not the rival has answered" {
   tab = open_tab("/")
+
+  // Pressing a move points at its line, and the close-up stays there after an undo.
+  tab.click("Bakery close-up")
   start = tab.texts(css("main"))
   tab.click("Advance to serve Ada")
   wait(each(300ms, 3s))
