@@ -10,8 +10,8 @@ It's written in Stet, whose pages are experimental. It has only been tried in Ch
 
 ## Open questions
 
-- **Should pointing at a line in a covered drill steer the close-up?** It doesn't, since you can hardly call without pointing. So the verdict's close-up always opens on the threatened line.
-- **Should a drill be kept from someone who plays its day?** Day N against Stella can reach drill N's position with the gauges showing. Nothing stops that, and a call on it still counts.
+- **Should "Most urgent first" sort a covered drill?** It doesn't, since the order would give away the gauges that the drill covers. The lines keep the usual order until you've called.
+- **Should the lines be sorted at a drill's verdict?** They are, since the gauges show then and the drill's one turn is over. So they can change places as you call, though no move can be pressed at a verdict.
 
 ## How to play
 
@@ -38,12 +38,21 @@ When nobody in a line has an excuse left, they're all served. Two waits in a row
 - Until you pick or point at a line, the **close-up** shows the advised line if Advice is on, or else a drill's threatened line. That starts over with each day, lesson or drill that you open. While Advice is on but names no line, it shows the most urgent.
 - A move that leaves a settled line settled previews as "Settled". A bad number for a day or a drill gets a sentence that says why.
 
+## Most urgent first
+
+- **The switch** above the lines starts off. One switch serves days, lessons and drills, the browser remembers it, and its tabs share it.
+- **While it's on,** the lines are listed as their gauges read: the highest urgency first, then those that say "collect", then the other settled lines, and closed lines last. Ties, and the lines within each of the last three groups, keep the usual order of bakery, post office, pharmacy, box office, station. While it's off, the order is the usual one.
+- **The order is set** when the switch is flipped, when a game opens or ends, and when your turn begins, also after Undo or Retry. It holds still while you point at moves and while the rival is thinking. A reload opens the game afresh.
+- **A covered drill keeps the usual order,** and is sorted at its verdict.
+- The Tab key and a screen reader meet the lines in the order shown, and the focus stays in a line that changes places. The close-up's tabs and the receipts keep their own order.
+- Every line is shown once, with its own people, buttons and gauge. The switch never changes the advice, the rivals' turns, the scores or the saved game.
+
 ## Drills
 
 - **The call.** A threat is a rival's move that leaves its line unsettled. A move of yours in that line answers it, and any other turn, even a wait, ignores it. Each call is worth the final lead that its best turn gives with perfect play, and the higher is right.
-- **Drill N** comes from day N against Stella, with the estimate's turn taken for you each time. It's your first turn facing a threat at which the calls differ by 2 or more. A day without one has no drill.
+- **Drill N** comes from day N against Stella, with the estimate's turn taken for you each time. It's your first turn facing a threat at which the calls differ by 2 or more. A day without one has no drill. Playing day N against Stella can show you drill N's position with its gauges. That's allowed, and a call on that drill still counts.
 - **Drills** opens the lowest drill that you haven't called, and **Next drill** the next such above this one. You can also type a number and open it. If its day has no drill, a sentence says so, and the board stays.
-- **Until you call,** the gauges, the close-up and all advice are covered. Pointing at a move still previews where people go.
+- **Until you call,** the gauges, the close-up and all advice are covered. Pointing at a move still previews where people go. Pointing at a line doesn't steer the close-up, so a verdict's close-up always opens on the threatened line.
 - **The verdict** comes after one turn, to which nobody replies. The board stays at the drill's position, uncovered, with your turn pointed out. Labeled Solved, it says whether the call was right, what each call is worth, and your turn's mark. Labeled Estimate, it says whether the gauges would answer, ignore or can't choose. To call again, open the drill afresh.
 - **Play it out** goes on from your turn against Prudence, as in a lesson, and shares the lessons' Advice switch. Undo, Retry and the review go back no further than the drill's position, and nothing played there is a call.
 - **The record** tallies your first call on each drill, by which call was right. A drill is **missed** while your latest call on it is wrong, and Missed opens the one whose latest call is oldest.
