@@ -5,6 +5,7 @@ import ./commands { all_commands, run }
 import ./hints
 import ./lessons { Lesson }
 import ./session
+import ./sorting
 import ./views/close_up { CloseUp }
 import ./views/coach_panel { CoachPanel }
 import ./views/drill_bar { DrillBar }
@@ -12,6 +13,7 @@ import ./views/drill_panel { Question, Verdict }
 import ./views/help { Help }
 import ./views/lesson_panel { LessonPanel }
 import ./views/new_game { NewGame }
+import ./views/order_switch { OrderSwitch }
 import ./views/review_panel { ReviewPanel }
 import ./views/scoreboard { Scoreboard }
 import ./views/street { LineRow }
@@ -32,8 +34,9 @@ view Page() {
       <div class="street">
         if session.occasion is :lesson(lesson) { <LessonPanel lesson={lesson}/> }
         if session.drill is some(drill) { <DrillBar day={drill.day}/> }
-        for at, part in session.history.now.parts key at {
-          <LineRow at={at} part={part} on.visit={session.inspect(at)}/>
+        <OrderSwitch/>
+        for at in sorting.order key at {
+          <LineRow at={at} part={session.history.now.parts[at]} on.visit={session.inspect(at)}/>
         }
       </div>
       <div class="sidebar">

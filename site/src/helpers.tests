@@ -88,6 +88,9 @@ pub fn follow_the_solver(tab: BrowserTab) {
 // The sentence by the Wait button, which is empty when there isn't one.
 pub fn sentence(tab: BrowserTab) -> Text { tab.texts(css(".closing")).join("") }
 
+// The lines' names, from the top down.
+pub fn listed(tab: BrowserTab) -> Text { tab.texts(css(".line h2")).join(", ") }
+
 pub fn open_drill(tab: BrowserTab, day: Int) {
   if tab.count(css(".drills")) == 0 { tab.click("Drills") }
   tab.type("Drill number", "{day}")

@@ -42,6 +42,9 @@ live calls = storage.slot("drills", Record())
 pub var occasion = Occasion.day
 pub var history = saved_game()
 
+// This tells a game that has just been opened from one that has been played to the same position.
+pub var games_opened = 0
+
 // The line that you last picked or pointed at, since this game was opened.
 pub var inspected: Size? = none
 
@@ -142,6 +145,7 @@ pub fn inspect(at: Size) {
 fn open(take chosen: Occasion, take start: History) {
   @occasion = chosen
   @history = start
+  @games_opened += 1
   @inspected = none
 }
 

@@ -1,5 +1,7 @@
 import test_tabs { BrowserTab, css, open_tab, wait }
-import ../helpers { follow_the_solver, open_drill, record_on, sentence, take_turns, verdict_on }
+import ../helpers {
+  follow_the_solver, listed, open_drill, record_on, sentence, take_turns, verdict_on,
+}
 
 with test_tabs
 
@@ -9,7 +11,10 @@ const telltales = ".gauge, .needle, .settled, .close-up, .coach, .certainty, .ad
 
 fn expect_covered(tab: BrowserTab) {
   expect tab.count(css(telltales)) == 0 and tab.count(css(".cover")) == 5
-  screen = tab.screen().lower_ascii()
+  expect listed(tab) == "Bakery, Post office, Pharmacy, Box office, Station"
+
+  // The switch's label is the same in every drill.
+  screen = tab.screen().replace("Most urgent first", "").lower_ascii()
   for word in [
     "urgen", "go 1st", "go 2nd", "as it stands", "final", "settled", "hurry", "collect", "worth",
     "≈", "→", "estimate", "solve",
@@ -18,10 +23,10 @@ fn expect_covered(tab: BrowserTab) {
   }
 }
 
-test "nothing gives a drill away, even with Advice on in days and lessons" {
+test "nothing gives a drill away, even with sorting on, and Advice on in days and lessons" {
   set_time_limit(120s)
   tab = open_tab("/")
-  take_turns(tab, ["Lessons", "Advice", "Solve it exactly", "Show the move"])
+  take_turns(tab, ["Most urgent first", "Lessons", "Advice", "Solve it exactly", "Show the move"])
   expect tab.count(css(telltales)) > 5
   open_drill(tab, each(1, 4, 34))
   for key in ["s", "m", "u"] { tab.press(key) }

@@ -1,0 +1,45 @@
+// The "Most urgent first" switch, and the order in which the page lists the lines. The game and the
+// coach know nothing of either.
+import json { Json }
+import storage
+import ./listing { gauge_order, usual_order }
+import ./session
+
+data Sorting { is_on: Bool = false }
+Sorting is Json
+
+live saved = storage.slot("sorting", Sorting {})
+
+// The order by the gauges, as it was last set. The gauges move on while the rival is thinking.
+var held = current_order()
+
+pub live is_on = @saved.value.is_on
+
+// Sorting a covered drill would give its gauges away.
+pub live order: List<Size> = if @is_on and not session.is_covered {
+  @held
+} else {
+  usual_order(session.game.lines.size)
+}
+
+tested claim @order.sorted() == usual_order(session.game.lines.size)
+tested claim if not session.is_rivals_turn { @held == current_order() }
+
+pub fn set_is_on(is_on: Bool) { @saved.set(Sorting { is_on }) }
+
+fn current_order() -> List<Size> { gauge_order(session.history.now.parts) }
+
+// This is when your turn begins, however it came about, and when the game ends.
+task follow_the_game {
+  run while not session.is_rivals_turn
+  restart on session.game
+
+  @held = current_order()
+}
+
+// These set the order even if the rival is thinking.
+task start_afresh {
+  restart on @is_on, session.games_opened
+
+  @held = current_order()
+}
