@@ -62,6 +62,12 @@ pub view Help(on.close) {
         "As a rule of thumb, answer a threat if its gauge is the highest. If another is higher, "
         <b>"ignore it."</b>
       </li>
+      <li>
+        <b>"Most urgent first"</b>
+        ", the switch above the lines, sorts them by their gauges as each of your turns begins. "
+        "Lines to collect come after the urgent ones, then other settled lines, then closed ones. "
+        "A drill isn't sorted until you've called."
+      </li>
     </ul>
     <h3>"Drill yourself on threats"</h3>
     <ul>

@@ -81,3 +81,10 @@ test "the help explains drills" {
     expect tab.has_text(css(".help"), words)
   }
 }
+
+test "the help explains the switch that sorts the lines" {
+  tab = open_tab("/")
+  tab.click("How to play")
+  expect tab.has_text(css(".help"), "Most urgent first, the switch above the lines, sorts them")
+  expect tab.has_text(css(".help"), "A drill isn't sorted until you've called")
+}
