@@ -14,6 +14,8 @@ pub view OrderSwitch() {
       />
       "Most urgent first"
     </label>
-    <span id="order-note">if sorting.is_on and session.is_covered { "once you've called" }</span>
+    <span id="order-note">
+      if sorting.is_on and session.is_covered { "once you've called" }
+    </span>
   </div>
 }

@@ -1,0 +1,87 @@
+import test_tabs { BrowserTab, css, open_blank_tab, open_tab, wait }
+import ../helpers { listed, take_turns }
+
+with test_tabs
+
+const switch = "Most urgent first"
+
+fn sorted_phone() -> BrowserTab {
+  tab = open_blank_tab()
+  tab.add_touch_screen()
+  tab.visit("/")
+  tab.resize(320, 740)
+  tab.tap(switch)
+  tab
+}
+
+fn focused_line(tab: BrowserTab) -> Text { tab.texts(css(".line:focus-within h2")).join("") }
+
+test "Tab goes from the switch through the lines, from the top of the screen down" {
+  set_time_limit(120s)
+  tab = open_tab("/")
+  tab.resize(each(320, 1280), 740)
+  tab.press_in(switch, "space")
+  expect tab.is_focused(switch)
+  var met = List<Text>()
+  for _ in 0..tab.count(css(".move")) {
+    tab.press("tab")
+    line = focused_line(tab)
+    if met.last() != line { met.push(line) }
+  }
+
+  expect met == ["Post office", "Box office", "Station", "Pharmacy", "Bakery"]
+  tops = tab.bounding_boxes(css(".order-switch, .line")).map(box => box.y)
+  for at in 1..tops.size { expect tops[at - 1] < tops[at] }
+}
+
+test "a button keeps the focus, and its own line's move, whichever way that line goes" {
+  set_time_limit(120s)
+  (tab, other) = (sorted_phone(), open_tab("/"))
+  (label, news) = each(
+    ("Advance to serve Ada", "You advanced to serve Ada at the bakery."),
+    ("Leave a bag by Hal", "You left a bag by Hal at the post office."),
+    ("Swap Dot with Cy", "You swapped Dot with Cy at the station."),
+  )
+
+  tab.focus(label)
+  for top in ["Bakery", "Post office"] {
+    other.click(switch)
+    expect listed(tab).starts_with(top) and tab.is_focused(css("[aria-label='{label}']"))
+  }
+
+  tab.press("enter")
+  expect tab.has_text(css(".news"), news)
+}
+
+test "on a phone, the keyboard's focus stays in view as its line goes to the bottom" {
+  set_time_limit(120s)
+  tab = sorted_phone()
+  tab.press_in("Swap Ida with Gia", "enter")
+  wait(3s)
+  expect listed(tab).ends_with("Post office") and focused_line(tab) == "Post office"
+  expect 0.0 < tab.bounding_box(css(".post_office .board")).y < 740.0
+}
+
+test "after a tap, the next most urgent line comes to where you're looking" {
+  set_time_limit(120s)
+  tab = sorted_phone()
+  tab.tap("Swap Ida with Gia")
+  wait(500ms)
+  top = tab.bounding_box(css(".post_office")).y
+  wait(3s)
+  expect listed(tab).starts_with("Box office")
+
+  // The coach's words, which are above the lines, may take one row more or less.
+  expect (tab.bounding_box(css(".box_office")).y - top).abs() < 25.0
+}
+
+test "the switch takes one row of a small phone, right above the lines, even with a drill's note" {
+  set_time_limit(120s)
+  tab = sorted_phone()
+  for label in ["Wait", "Lessons", "Drills", "Wait"] {
+    take_turns(tab, [label])
+    (row, first) = (tab.bounding_box(css(".order-switch")), tab.bounding_boxes(css(".line"))[0])
+    expect row.height < 30.0 and 0.0 < first.y - (row.y + row.height) < 15.0
+    expect not tab.overflows_horizontally(css("html, .order-switch"))
+  }
+}
