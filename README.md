@@ -44,7 +44,7 @@ When nobody in a line has an excuse left, they're all served. Two waits in a row
 - **While it's on,** the lines are listed as their gauges read: the highest urgency first, then those that say "collect", then the other settled lines, and closed lines last. Ties, and the lines within each of the last three groups, keep the usual order of bakery, post office, pharmacy, box office, station. While it's off, the order is the usual one.
 - **The order is set** when the switch is flipped, when a game opens or ends, and when your turn begins, also after Undo or Retry. It holds still while you point at moves and while the rival is thinking. A reload opens the game afresh.
 - **A covered drill keeps the usual order,** and is sorted at its verdict.
-- The Tab key and a screen reader meet the lines in the order shown, and the focus stays in a line that changes places. The close-up's tabs and the receipts keep their own order.
+- The Tab key and a screen reader meet the lines in the order shown, and the focus stays in a line that changes places. If you play by keyboard, the page scrolls to keep that line in view, and after a tap or a click it stays put. The close-up's tabs and the receipts keep their own order.
 - Every line is shown once, with its own people, buttons and gauge. The switch never changes the advice, the rivals' turns, the scores or the saved game.
 
 ## Drills
@@ -71,7 +71,7 @@ These are proved, for calls that return. It isn't proved that the code never pan
 - **A move in one line leaves the solutions behind the other gauges as they were, and a first wait leaves them all** (`Position.after`).
 - **Advice about the combined game is labeled "Estimate" unless it's solved.** With any other label, its forecast is the result of perfect play, and its turn is a legal one that achieves that (`estimate`, `work_out`). That's for the game as it now stands, whichever game you asked to have solved (`brief`).
 - **An estimate's turn is legal, and its forecast is never more than the Go 1st results add up to** (`brief`).
-- **The coach's reason is true,** for all solved advice and for an estimate that names a move (`brief`, `Reason.is_true`). That covers "no line is more urgent", "Ignore the threat", which needs a more urgent line, "The gauges can't choose", "Every move in a more urgent line ends worse", "Every line is settled, but that one needs a move" and "There's nothing to gain by moving". That a more urgent line has a higher reading, once it's rounded for the gauge, is tested in every position that a day can reach.
+- **The coach's reason is true,** for all solved advice and for an estimate that names a move (`brief`, `Reason.is_true`). That covers "no line is more urgent", "Ignore the threat", which needs a more urgent line, "The gauges can't choose", "Every move in a more urgent line ends worse", "Every line is settled, but that one needs a move" and "There's nothing to gain by moving". That a more urgent line has a higher reading, once it's rounded for the gauge, is tested in every position that a day or a lesson can reach.
 - **A mark is exact.** It gives what a turn cost with perfect play from then on, and a turn that would have cost nothing (`Step`).
 - **Undo and retry bring back the earlier game,** with its turns and marks. Undo goes to just before your last turn, whether or not the rival has answered (`History.undo`, `undo_restores`, `retry_restores`).
 - **Replaying a game's turns from the same start gives the same game.** A replay stops at the first turn that isn't allowed, and no sooner (`replays_as_it_was`, `replay`).
@@ -79,6 +79,7 @@ These are proved, for calls that return. It isn't proved that the code never pan
 - **A drill's verdict is exact.** It's your turn, Stella's last move has left its line unsettled, each call's worth is the best that its turns give with perfect play, and the two differ by 2 or more (`Drill`). "Right call" is said just when your turn is of the kind that's worth more (`ruling`). So a best turn is never a wrong call, and a wrong call always costs at least 2 (`judges_fairly`). This search has no budget, so it never falls back on an estimate.
 - **The gauges "would answer" just when the threatened line is more urgent than every other,** and "would ignore" just when another is more urgent (`Drill.gauges_call`).
 - **A record counts each drill once, by the first call that it's given.** Nothing changes that call, and a later one leaves both tallies alone. A wrong call puts its drill last among the missed, and a right one takes it off (`Record`, `Record.add`).
+- **Sorting lists every line once, in the order given above,** so no line is more urgent than the top one (`gauge_order`). That's for the position that it's given. When the page sorts, and what it draws, are only tested.
 
 These are only tested.
 
@@ -90,7 +91,8 @@ These are only tested.
 - That *Solve it exactly* gives solved advice, and that turns get marks. The claims would allow a coach that never solved anything. The hardest days that were found take under a third of the search's budget. If it ran out, the advice would stay an estimate and the turn wouldn't be marked.
 - All that the page shows, including that it draws the proved figures and labels in the right places, and each counter's sign. That takes in the wording of the sentence by Wait, that no button jumps as it comes and goes, and that a gauge's figures and words follow its own line alone. A gauge's preview of the move that you're pointing at isn't one of those, and only shows on your turn.
 - That drill N is the first such threat of day N as it's played against Stella, and which drill each button opens. Days 1 to 100 are counted. It's proved that a position is only passed over if it has no threat or its calls are too close (`drill_at`), and that the next day tried is the lowest that's neither called nor noted as having no drill (`Record.untried_above`).
-- That a covered drill gives nothing away. A covered gauge is drawn without its line, hints.stet has a claim that there's no advice, and a test points at moves and presses the keys.
+- That the order is set when it should be and otherwise holds still, that each line keeps its own people, buttons, gauge and focus, and that the switch changes nothing else. sorting.stet has claims that are tested after each event, and sorting_sessions.tests plays the same sessions with the switch and without it. The Tab key is tested, but no screen reader was tried.
+- That a covered drill gives nothing away. A covered gauge is drawn without its line, the lines aren't sorted, hints.stet has a claim that there's no advice, and a test points at moves and presses the keys.
 - That the page gives the record one call for each drill that's opened and called, and none from a game that's played out, and that drills leave the saved day and lessons alone. drill_sessions.tests drives two tabs beside a model. A browser has no lock on its storage, so if two tabs saved within a few milliseconds, one call could be lost.
 - That the buttons and keys undo, retry and save, and that no day or lesson has a counter twice.
 - The rivals, the fairness of the deals, and the lessons.
@@ -108,8 +110,8 @@ It's all in site/src.
 | The solvers | solved for one line, heat for its urgency, and position and search for the combined game |
 | The coach | gauges, closing for what a wait puts at stake, coach, briefing, coaching, history, review |
 | What there is to play | days, openings, lessons, rivals, drills and their record, and golden/, which has the pinned deals and saved game |
-| The page | session and hints have its state, and app and views/ draw it |
+| The page | session, hints and sorting have its state, listing puts the lines in order, and app and views/ draw it |
 
-A save has a day's number, a rival and the turns, and needs no version yet. **Any later change to a deal, a rule or what's saved must bring an old save back as the same game.** The drills' record is saved apart from it. That has each first call, which call was right, the missed drills and the days that were found to have no drill, so a change to the estimate or to Stella would put it out of date.
+A save has a day's number, a rival and the turns, and needs no version yet. **Any later change to a deal, a rule or what's saved must bring an old save back as the same game.** The drills' record is saved apart from it. That has each first call, which call was right, the missed drills and the days that were found to have no drill, so a change to the estimate or to Stella would put it out of date. The "Most urgent first" switch has a save of its own too.
 
-It uses Stet's look, icons, dialog, tabs, tooltips, shortcuts and data table. It leaves out extra/undo, since the review and saving need the list of turns anyway, and toasts, since the rival's last move should stay in view. The lessons are buttons and not tabs, since pressing one starts a game. The drills' two tallies are sentences, and not a table.
+It uses Stet's look, icons, dialog, tabs, tooltips, shortcuts and data table. It leaves out extra/undo, since the review and saving need the list of turns anyway, and toasts, since the rival's last move should stay in view. It leaves out extra/sortable too, which is for dragging, since the gauges decide the lines' order. The lessons are buttons and not tabs, since pressing one starts a game. The drills' two tallies are sentences, and not a table.
