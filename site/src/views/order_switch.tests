@@ -85,3 +85,15 @@ test "the switch takes one row of a small phone, right above the lines, even wit
     expect not tab.overflows_horizontally(css("html, .order-switch"))
   }
 }
+
+test "on a phone, a verdict comes into view though the line that you called in changes places" {
+  set_time_limit(120s)
+  tab = sorted_phone()
+  tab.tap("Drills")
+  label = each("Advance to serve Abe", "Advance to serve Ida and Jo")
+  if each(true, false) { tab.tap(label) } else { tab.press_in(label, "enter") }
+  wait(2s)
+  expect listed(tab).starts_with("Station") and listed(tab).ends_with("Post office")
+  (bar, ruling) = (tab.bounding_box(css(".scoreboard")), tab.bounding_box(css(".ruling")))
+  expect ruling.y >= bar.y + bar.height and ruling.y + ruling.height <= 740.0
+}
