@@ -60,38 +60,55 @@ When nobody in a line has an excuse left, they're all served. Two waits in a row
 
 ## The rules that it keeps
 
-These are proved, for calls that return. It isn't proved that the code never panics.
+The rules under the next four headings are proved, by the claims that are named in parentheses. Three limits apply to them all.
 
-- **Each counter's moves are those in the table.** A move is accepted just when its counter allows it, and serves, swaps or marks just whom that counter says. The last excuse closes the line (`follows_the_rulebook`). With the sides exchanged, the other side has the same moves, to the same effect (`treats_both_sides_alike`). The proof starts from rulebook.stet, which was written by hand from the table, so change the two together.
+- The proofs are about the game and the coach, and not about the page. That the page hands them the right game, draws their answers and saves them is only tested.
+- "More urgent" compares urgencies as the coach works them out. How high an urgency should be is only tested, and so is that the more urgent line still reads higher once it's rounded for its gauge.
+- It isn't proved that the code always finishes, or that it never panics.
+
+### The game
+
+- **Each counter's moves are those in the table.** A move is accepted just when its counter allows it, and serves, swaps or marks just whom that counter says. A line closes when nobody waiting has an excuse (`follows_the_rulebook`). Both sides have the same rules (`treats_both_sides_alike`). The proof starts from rulebook.stet, which was written by hand from the table, so change the two together.
 - **A move in one line never changes another** (`Game.after`). Closing time is not a move. It closes all five, with everyone where they stand.
-- **Each client is served and scored once.** No turn adds or loses a person, changes whose client they are, or takes back a service. A score is one tip for each of that side's served clients. Every game ends, and only when everyone has been served. The lead that names the winner is the difference in the scores (`Game.after`, `Game.score`, `pays_once`, `matches_the_game`).
-- **Each line's results for moving first and second are exact.** They equal plain minimax over the game's own moves and scores, and belong to the line as it now stands (`Solved`, `Position`, `matches_the_game`). Its urgency is 0 just when the two results are the same.
-- **Closing time pays what was shown.** If two waits end the day, each open line's Final is its "As it stands", and you finish ahead or behind by the figure that goes into the sentence by Wait (`closes_as_it_stands`).
-- **"No hurry" is safe.** When every line is settled or closed and none reads "collect", ending the day gives you at least what the Go 2nd and Final figures add up to (`no_hurry_is_safe`). A settled line reads "collect N" just when closing would cost you N there, and you then have a move that keeps its Go 2nd (`note_for`).
-- **A move in one line leaves the solutions behind the other gauges as they were, and a first wait leaves them all** (`Position.after`).
-- **Advice about the combined game is labeled "Estimate" unless it's solved.** With any other label, its forecast is the result of perfect play, and its turn is a legal one that achieves that (`estimate`, `work_out`). That's for the game as it now stands, whichever game you asked to have solved (`brief`).
-- **An estimate's turn is legal, and its forecast is never more than the Go 1st results add up to** (`brief`).
-- **The coach's reason is true,** for all solved advice and for an estimate that names a move (`brief`, `Reason.is_true`). That covers "no line is more urgent", "Ignore the threat", which needs a more urgent line, "The gauges can't choose", "Every move in a more urgent line ends worse", "Every line is settled, but that one needs a move" and "There's nothing to gain by moving". That a more urgent line has a higher reading, once it's rounded for the gauge, is tested in every position that a day or a lesson can reach.
-- **A mark is exact.** It gives what a turn cost with perfect play from then on, and a turn that would have cost nothing (`Step`).
-- **Undo and retry bring back the earlier game,** with its turns and marks. Undo goes to just before your last turn, whether or not the rival has answered (`History.undo`, `undo_restores`, `retry_restores`).
-- **Replaying a game's turns from the same start gives the same game.** A replay stops at the first turn that isn't allowed, and no sooner (`replays_as_it_was`, `replay`).
-- **Each served client has one receipt, and nobody else has any.** It has their place's tip and their side, and each side's receipts add up to its score (`receipts`). This supposes that no counter has two lines, and that no rival is called "You".
-- **A drill's verdict is exact.** It's your turn, Stella's last move has left its line unsettled, each call's worth is the best that its turns give with perfect play, and the two differ by 2 or more (`Drill`). "Right call" is said just when your turn is of the kind that's worth more (`ruling`). So a best turn is never a wrong call, and a wrong call always costs at least 2 (`judges_fairly`). This search has no budget, so it never falls back on an estimate.
-- **The gauges "would answer" just when the threatened line is more urgent than every other,** and "would ignore" just when another is more urgent (`Drill.gauges_call`).
-- **A record counts each drill once, by the first call that it's given.** Nothing changes that call, and a later one leaves both tallies alone. A wrong call puts its drill last among the missed, and a right one takes it off (`Record`, `Record.add`).
-- **Sorting lists every line once, in the order given above,** so no line is more urgent than the top one (`gauge_order`). That's for the position that it's given. When the page sorts, and what it draws, are only tested.
+- **Each client is served and scored once.** No turn adds or loses a person, changes whose client they are, or takes back a service. A side's score is one tip for each of its served clients, and your lead is your score less your rival's. Every game ends, and only when everyone has been served (`Game.after`, `Game.score`, `pays_once`, `matches_the_game`).
+- **Each served client has one receipt, and nobody else has any.** It gives their place's tip and their side, and each side's receipts add up to its score (`receipts`). This supposes that no counter has two lines, and that no rival is called "You".
+- **Undo and Retry bring back the earlier game,** with its turns and marks. Undo goes to just before your last turn, whether or not the rival has answered (`History.undo`, `undo_restores`, `retry_restores`).
+- **The same turns from the same start give the same game.** A replay stops at the first turn that isn't allowed, and no sooner (`replays_as_it_was`, `replay`).
 
-These are only tested.
+### The gauges
+
+- **Go 1st and Go 2nd are exact.** They're what perfect play gives in that line by itself, as it now stands, if nobody has just waited. Its urgency is 0 just when the two are the same (`Solved`, `Position`, `matches_the_game`).
+- **A line's figures change only with a move in that line, or at closing time** (`Position.after`).
+- **Closing time pays what was shown.** If two waits end the day, each open line's Final is its "As it stands", and your final lead is the figure in the sentence by Wait (`closes_as_it_stands`).
+- **If every line reads "no hurry", it's safe to end the day.** You get at least what the Go 2nd and Final figures add up to (`no_hurry_is_safe`).
+- **A settled line reads "collect N" just when closing it would leave you N below its Go 2nd.** You then have a move that keeps its Go 2nd (`note_for`).
+- **Sorting lists every line once, in the order given under "Most urgent first".** So as the lines are sorted, none is more urgent than the top one (`gauge_order`).
+
+### The coach
+
+- **Advice about the combined game is labeled "Estimate" unless it's solved.** Solved advice forecasts the result of perfect play, and gives a turn that achieves it. It's never left over from another position (`estimate`, `work_out`, `brief`).
+- **An estimate's turn is legal, and its forecast is never more than the Go 1st results add up to** (`brief`). Its turn may not be a best one.
+- **The coach's reason is true, except that an estimate's reason for waiting is only tested** (`brief`, `Reason.is_true`). The reasons are "no line is more urgent", "Ignore the threat", which needs a more urgent line, "The gauges can't choose", "Every move in a more urgent line ends worse", "Every line is settled, but that one needs a move" and "There's nothing to gain by moving".
+- **A mark is exact.** It gives what your turn cost with perfect play from then on, and a turn that would have cost nothing (`Step`).
+
+### Drills and their record
+
+- **A drill is a real threat.** It's your turn, and the rival's last move has left its line unsettled (`Drill`).
+- **A drill's verdict is exact, and never an estimate.** Each call is worth what its best turn gives with perfect play, and "Right call" is said just when you made the one that's worth more (`Drill`, `ruling`). So a best turn is never a wrong call, and a wrong call always costs at least 2 (`judges_fairly`).
+- **The gauges "would answer" just when the threatened line is more urgent than every other,** and "would ignore" just when another is more urgent (`Drill.gauges_call`).
+- **The record counts each drill once, by the first call that reaches it.** A later call changes neither that call nor the tallies. A wrong call puts its drill last among the missed, and a right one takes it off (`Record`, `Record.add`).
+
+### What's only tested
 
 - That the page gives the coach the game that's on the screen. hints.stet has a claim that's tested after each event of a page test, and hints.tests drives two tabs beside a model, through turns, undos, retries, lessons, new games and reloads.
 - That a day's number deals the same lines as it did when a game was saved. Days 1 to 500 and four large ones are pinned, which takes in every opening, and so is one whole saved game.
-- How high an urgency is, and how near an estimated forecast comes.
+- How near an estimated forecast comes.
 - That each reason is put into the right sentence, and that an estimate says to wait when it should.
-- That no rival waits when that would make a Go 1st too low.
+- That after a rival's wait, ending the day never pays you more in a line than its Go 1st.
 - That *Solve it exactly* gives solved advice, and that turns get marks. The claims would allow a coach that never solved anything. The hardest days that were found take under a third of the search's budget. If it ran out, the advice would stay an estimate and the turn wouldn't be marked.
 - All that the page shows, including that it draws the proved figures and labels in the right places, and each counter's sign. That takes in the wording of the sentence by Wait, that no button jumps as it comes and goes, and that a gauge's figures and words follow its own line alone. A gauge's preview of the move that you're pointing at isn't one of those, and only shows on your turn.
 - That drill N is the first such threat of day N as it's played against Stella, and which drill each button opens. Days 1 to 100 are counted. It's proved that a position is only passed over if it has no threat or its calls are too close (`drill_at`), and that the next day tried is the lowest that's neither called nor noted as having no drill (`Record.untried_above`).
-- That the order is set when it should be and otherwise holds still, that each line keeps its own people, buttons, gauge and focus, and that the switch changes nothing else. sorting.stet has claims that are tested after each event, and sorting_sessions.tests plays the same sessions with the switch and without it. The Tab key is tested, but no screen reader was tried.
+- That the order is set when it should be and otherwise holds still, that each line keeps its own people, buttons, gauge and focus, and that the switch changes nothing else. sorting.stet has claims that are tested after each event, and sorting_sessions.tests plays the same sessions with the switch and without it. The Tab key is tested, but no screen reader was tried. Scrolling to keep the focused line in view is tested in one case, and fails in others (see REVIEWS.md).
 - That a covered drill gives nothing away. A covered gauge is drawn without its line, the lines aren't sorted, hints.stet has a claim that there's no advice, and a test points at moves and presses the keys.
 - That the page gives the record one call for each drill that's opened and called, and none from a game that's played out, and that drills leave the saved day and lessons alone. drill_sessions.tests drives two tabs beside a model. A browser has no lock on its storage, so if two tabs saved within a few milliseconds, one call could be lost.
 - That the buttons and keys undo, retry and save, and that no day or lesson has a counter twice.
