@@ -8,11 +8,6 @@ A game in a web page, drawn in HTML and SVG. You and a rival hold places for cli
 
 It's written in Stet, whose pages are experimental. It has only been tried in Chromium.
 
-## Open questions
-
-- **Should "Most urgent first" sort a covered drill?** It doesn't, since the order would give away the gauges that the drill covers. The lines keep the usual order until you've called.
-- **Should the lines be sorted at a drill's verdict?** They are, since the gauges show then and the drill's one turn is over. So they can change places as you call, though no move can be pressed at a verdict.
-
 ## How to play
 
 Each place has a tip, which goes to the side whose client is served there. Whoever collects more wins. On your turn, press a button under a line, or wait. Pointing at a button previews its move. A key that's held down acts once.
@@ -43,7 +38,7 @@ When nobody in a line has an excuse left, they're all served. Two waits in a row
 - **The switch** above the lines starts off. One switch serves days, lessons and drills, the browser remembers it, and its tabs share it.
 - **While it's on,** the lines are listed as their gauges read: the highest urgency first, then those that say "collect", then the other settled lines, and closed lines last. Ties, and the lines within each of the last three groups, keep the usual order of bakery, post office, pharmacy, box office, station. While it's off, the order is the usual one.
 - **The order is set** when the switch is flipped, when a game opens or ends, and when your turn begins, also after Undo or Retry. It holds still while you point at moves and while the rival is thinking. A reload opens the game afresh.
-- **A covered drill keeps the usual order,** and is sorted at its verdict.
+- **A covered drill keeps the usual order,** since sorting would give away the gauges that it covers. **It's sorted at its verdict,** when the gauges show and its one turn is over. So the lines can change places as you call, though no move can be pressed at a verdict.
 - The Tab key and a screen reader meet the lines in the order shown, and the focus stays in a line that changes places. If you play by keyboard, the page scrolls to keep that line in view, and after a tap or a click it stays put. The close-up's tabs and the receipts keep their own order.
 - Every line is shown once, with its own people, buttons and gauge. The switch never changes the advice, the rivals' turns, the scores or the saved game.
 
@@ -55,7 +50,7 @@ When nobody in a line has an excuse left, they're all served. Two waits in a row
 - **Until you call,** the gauges, the close-up and all advice are covered. Pointing at a move still previews where people go. Pointing at a line doesn't steer the close-up, so a verdict's close-up always opens on the threatened line.
 - **The verdict** comes after one turn, to which nobody replies. The board stays at the drill's position, uncovered, with your turn pointed out. Labeled Solved, it says whether the call was right, what each call is worth, and your turn's mark. Labeled Estimate, it says whether the gauges would answer, ignore or can't choose. To call again, open the drill afresh.
 - **Play it out** goes on from your turn against Prudence, as in a lesson, and shares the lessons' Advice switch. Undo, Retry and the review go back no further than the drill's position, and nothing played there is a call.
-- **The record** tallies your first call on each drill, by which call was right. A drill is **missed** while your latest call on it is wrong, and Missed opens the one whose latest call is oldest.
+- **The record** tallies your first call on each drill, by which call was right. Drills go by their number, so two days that deal the same lines are two drills in the record. A drill is **missed** while your latest call on it is wrong, and Missed opens the one whose latest call is oldest.
 - The browser keeps the record and the missed drills, and its tabs share them. A drill that's under way isn't kept, and drills never change your day or your passed lessons.
 
 ## The rules that it keeps
