@@ -1,4 +1,4 @@
-import test_tabs { BrowserTab, css, wait }
+import test_tabs { BrowserTab, css, role, wait }
 import ./counter { Counter }
 import ./game { Game, Turn }
 import ./line { Line, Person, move_count, move_numbered }
@@ -69,6 +69,17 @@ pub fn take_turns(tab: BrowserTab, labels: [Str]) {
     tab.click(label)
     wait(2s)
   }
+}
+
+// Goes to a move by the Tab key alone, backward if it's in a line that the focus has passed.
+pub fn tab_to(tab: BrowserTab, label: Str) {
+  is_behind = tab.count(css(".line:has([aria-label='{label}']) ~ .line:focus-within")) > 0
+  for _ in 0..80 {
+    if tab.is_focused(role(:button, label)) { return }
+    tab.press(if is_behind { "shift+tab" } else { "tab" })
+  }
+
+  panic("the Tab key doesn't reach {label}")
 }
 
 pub fn follow_the_solver(tab: BrowserTab) {
