@@ -71,6 +71,21 @@ pub fn take_turns(tab: BrowserTab, labels: [Str]) {
   }
 }
 
+// A target for each move's button, from the top line down.
+pub fn move_buttons(tab: BrowserTab) -> List<Text> {
+  var buttons = List<Text>()
+  for row in 1..=tab.count(css(".line")) {
+    for column in 1..=7 {
+      cell = ".line:nth-child({row} of .line) .moves > :nth-child({column})"
+      for place in 1..=tab.count(css("{cell} > .move")) {
+        buttons.push(css("{cell} > :nth-child({place})"))
+      }
+    }
+  }
+
+  buttons
+}
+
 // Goes to a move by the Tab key alone, backward if it's in a line that the focus has passed.
 pub fn tab_to(tab: BrowserTab, label: Str) {
   is_behind = tab.count(css(".line:has([aria-label='{label}']) ~ .line:focus-within")) > 0

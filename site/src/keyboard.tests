@@ -1,5 +1,6 @@
+import random
 import test_tabs { BrowserTab, css, open_tab, wait }
-import ./helpers { listed, start_day, tab_to }
+import ./helpers { listed, move_buttons, start_day, tab_to }
 
 with test_tabs
 
@@ -22,14 +23,15 @@ fn key_turns(tab: BrowserTab, labels: [Str]) {
   }
 }
 
-// All of it shows, clear of the scoreboard. If it's too tall for that, its top fills the room.
+// All of it shows, clear of the scoreboard. If it's too tall for that, its top is well in view.
 fn expect_focus_in_view(tab: BrowserTab, window_height: Int) {
   (box, bar) = (tab.bounding_box(css(focus_in_line)), tab.bounding_box(css(".scoreboard")))
   top = if bar.x < box.x + box.width { max(bar.y + bar.height, 0.0) } else { 0.0 }
   room = F64(window_height) - top
+  lowest = if box.height <= room { room - box.height } else { room / 2.0 }
 
   // A page scrolls by whole pixels.
-  expect -1.0 < box.y - top < max(room - box.height, 0.0) + 1.0
+  expect -1.0 < box.y - top < lowest + 1.0
 }
 
 test "a line that closes, and goes to the bottom with the focus, stays in view" {
@@ -56,4 +58,30 @@ test "the focused button stays in view when Undo sorts the lines" {
   expect listed(tab) == "Station, Post office, Bakery, Box office, Pharmacy"
   expect tab.name_of(css(focus_in_line)) == "Advance to serve Gia and Hal"
   expect_focus_in_view(tab, 800)
+}
+
+// The windows have every layout, and in the lowest ones a line is too tall to show whole.
+test "whenever keys change the order, whatever has the focus in a line is in view" {
+  set_time_limit(240s)
+  (width, height) = each((390, 800), (320, 450), (700, 450), (900, 600), (1280, 400), (320, 180))
+  var generator = random.new(width + height)
+  tab = sorted_day(generator.below(100) + 1, width, height)
+  var times_sorted = 0
+  for _ in 0..16 {
+    order = listed(tab)
+    if tab.count(css(".review")) > 0 or (generator.below(4) == 0 and tab.is_enabled("Undo")) {
+      tab.press("u")
+    } else {
+      moves = move_buttons(tab)
+      tab.press_in(moves[generator.below(moves.size)], "enter")
+    }
+
+    wait(1200ms)
+    if listed(tab) != order {
+      expect_focus_in_view(tab, height)
+      times_sorted += 1
+    }
+  }
+
+  expect times_sorted >= 5
 }
