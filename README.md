@@ -39,7 +39,8 @@ When nobody in a line has an excuse left, they're all served. Two waits in a row
 - **While it's on,** the lines are listed as their gauges read: the highest urgency first, then those that say "collect", then the other settled lines, and closed lines last. Ties, and the lines within each of the last three groups, keep the usual order of bakery, post office, pharmacy, box office, station. While it's off, the order is the usual one.
 - **The order is set** when the switch is flipped, when a game opens or ends, and when your turn begins, also after Undo or Retry. It holds still while you point at moves and while the rival is thinking. A reload opens the game afresh.
 - **A covered drill keeps the usual order,** since sorting would give away the gauges that it covers. **It's sorted at its verdict,** when the gauges show and its one turn is over. So the lines can change places as you call, though no move can be pressed at a verdict.
-- The Tab key and a screen reader meet the lines in the order shown, and the focus stays in a line that changes places. If you play by keyboard, the page scrolls to keep that line in view, and after a tap or a click it stays put. The close-up's tabs and the receipts keep their own order.
+- The Tab key and a screen reader meet the lines in the order shown, and the focus stays in a line that changes places. The close-up's tabs and the receipts keep their own order.
+- **If the order changes while you play by keyboard,** the page scrolls until whatever has the focus in a line is in view and clear of the scoreboard, or its top is if it's too tall. You're playing by keyboard from a press of Tab, Enter, Space or one of the game's keys until your next tap or click, after which the page stays put. A drill's verdict comes into view however you called.
 - Every line is shown once, with its own people, buttons and gauge. The switch never changes the advice, the rivals' turns, the scores or the saved game.
 
 ## Drills
@@ -103,7 +104,7 @@ The rules under the next four headings are proved, by the claims that are named 
 - That *Solve it exactly* gives solved advice, and that turns get marks. The claims would allow a coach that never solved anything. The hardest days that were found take under a third of the search's budget. If it ran out, the advice would stay an estimate and the turn wouldn't be marked.
 - All that the page shows, including that it draws the proved figures and labels in the right places, and each counter's sign. That takes in the wording of the sentence by Wait, that no button jumps as it comes and goes, and that a gauge's figures and words follow its own line alone. A gauge's preview of the move that you're pointing at isn't one of those, and only shows on your turn.
 - That drill N is the first such threat of day N as it's played against Stella, and which drill each button opens. Days 1 to 100 are counted. It's proved that a position is only passed over if it has no threat or its calls are too close (`drill_at`), and that the next day tried is the lowest that's neither called nor noted as having no drill (`Record.untried_above`).
-- That the order is set when it should be and otherwise holds still, that each line keeps its own people, buttons, gauge and focus, and that the switch changes nothing else. sorting.stet has claims that are tested after each event, and sorting_sessions.tests plays the same sessions with the switch and without it. The Tab key is tested, but no screen reader was tried. Scrolling to keep the focused line in view is tested in one case, and fails in others (see REVIEWS.md).
+- That the order is set when it should be and otherwise holds still, that each line keeps its own people, buttons, gauge and focus, and that the switch changes nothing else. sorting.stet has claims that are tested after each event, and sorting_sessions.tests plays the same sessions with the switch and without it. The Tab key is tested, but no screen reader was tried. keyboard.tests checks that the focus is in view after each change of order, in random sessions in six sizes of window.
 - That a covered drill gives nothing away. A covered gauge is drawn without its line, the lines aren't sorted, hints.stet has a claim that there's no advice, and a test points at moves and presses the keys.
 - That the page gives the record one call for each drill that's opened and called, and none from a game that's played out, and that drills leave the saved day and lessons alone. drill_sessions.tests drives two tabs beside a model. A browser has no lock on its storage, so if two tabs saved within a few milliseconds, one call could be lost.
 - That the buttons and keys undo, retry and save, and that no day or lesson has a counter twice.
@@ -122,7 +123,7 @@ It's all in site/src.
 | The solvers | solved for one line, heat for its urgency, and position and search for the combined game |
 | The coach | gauges, closing for what a wait puts at stake, coach, briefing, coaching, history, review |
 | What there is to play | days, openings, lessons, rivals, drills and their record, and golden/, which has the pinned deals and saved game |
-| The page | session, hints and sorting have its state, listing puts the lines in order, and app and views/ draw it |
+| The page | session, hints and sorting have its state, listing puts the lines in order, keyboard keeps the focus in view, and app and views/ draw it |
 
 A save has a day's number, a rival and the turns, and needs no version yet. **Any later change to a deal, a rule or what's saved must bring an old save back as the same game.** The drills' record is saved apart from it. That has each first call, which call was right, the missed drills and the days that were found to have no drill, so a change to the estimate or to Stella would put it out of date. The "Most urgent first" switch has a save of its own too.
 

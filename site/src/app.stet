@@ -3,6 +3,7 @@ import widgets/shortcuts
 import widgets/tooltips
 import ./commands { all_commands, run }
 import ./hints
+import ./keyboard
 import ./lessons { Lesson }
 import ./session
 import ./sorting
@@ -26,8 +27,13 @@ view Page() {
     on.keydown={
       // There's no redo, so a key that's held mustn't run through the whole game.
       if event.repeat { return }
-      if @listener.press(event, all_commands) is some(chosen) { run(chosen) }
+      chosen = @listener.press(event, all_commands)
+
+      // Other keys, such as those that scroll or zoom, aren't playing.
+      if chosen is not none or event.key is "Tab" | "Enter" | " " { keyboard.note_key() }
+      run(chosen else return)
     }
+    on.pointerdown={keyboard.note_pointer()}
   >
     <Masthead/>
     <main class="table-top">

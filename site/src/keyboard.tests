@@ -1,5 +1,5 @@
 import random
-import test_tabs { BrowserTab, css, open_tab, wait }
+import test_tabs { BrowserTab, css, open_tab, role, wait }
 import ./helpers { listed, move_buttons, start_day, tab_to }
 
 with test_tabs
@@ -84,4 +84,32 @@ test "whenever keys change the order, whatever has the focus in a line is in vie
   }
 
   expect times_sorted >= 5
+}
+
+test "after a tap or a click the page stays put, though the turn before was by keyboard" {
+  set_time_limit(120s)
+  tab = sorted_day(17, 390, 800)
+  key_turns(tab, ["Advance to serve Gia and Hal"])
+  button = role(:button, "Advance to serve Tess, Uma and Vic")
+  tab.focus(button)
+  if each(true, false) { tab.tap(button) } else { tab.click(button) }
+  wait(500ms)
+  top = tab.bounding_box(css(".order-switch")).y
+  wait(2s)
+  expect listed(tab).ends_with("Box office") and tab.bounding_box(css(focus_in_line)).y > 800.0
+
+  // The coach's words, which are above the lines, may take one row more or less.
+  expect (tab.bounding_box(css(".order-switch")).y - top).abs() < 25.0
+}
+
+test "a verdict comes into view when a key calls a drill from the last line" {
+  set_time_limit(120s)
+  (width, height) = each((390, 800), (700, 450))
+  tab = sorted_day(1, width, height)
+  tab.click("Drills")
+  tab.press_in("Advance to serve Abe", each("enter", "space", "w"))
+  wait(1s)
+  expect listed(tab).starts_with("Station")
+  (bar, ruling) = (tab.bounding_box(css(".scoreboard")), tab.bounding_box(css(".ruling h2")))
+  expect max(bar.y + bar.height, 0.0) <= ruling.y <= F64(height) - ruling.height
 }

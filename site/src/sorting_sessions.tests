@@ -149,6 +149,8 @@ test "whatever you do, the switch sets the order when it should, and changes not
       is_on = not is_on
     }
 
+    // A gauge would preview any button that has come under the mouse.
+    for either in [plain, tab] { either.hover(css("h1")) }
     if has_opened or is_flipped or not is_thinking(plain) { order = by_readings(plain) }
     if is_on and order != by_readings(plain) { times_held += 1 }
     expect listed(tab) == if is_on { order } else { listed(plain) }
