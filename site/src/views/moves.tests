@@ -1,0 +1,52 @@
+import test_tabs { BrowserTab, css, open_tab, wait }
+
+with test_tabs
+
+const abe = "Advance to serve Abe"
+
+// A line's gauge, and how many people are lit up in it.
+fn preview_in(tab: BrowserTab, shop: Str) -> (Text, Int) {
+  (tab.texts(css(".{shop} .urgency"))[0], tab.count(css(".{shop} .spotlight")))
+}
+
+test "the button that you stay on previews its next move, after the reply and after Undo" {
+  tab = open_tab("/")
+  if each(true, false) { tab.click(abe) } else { tab.press_in(abe, "enter") }
+  expect preview_in(tab, "station").1 == 0
+  wait(2s)
+  expect tab.has_text(css(".news"), "Juno swapped Cy with Bea")
+  expect preview_in(tab, "station") == ("0 → 1.5", 1) and lights_up(tab, "station", "Cy")
+  tab.press("u")
+  wait(1s)
+  expect preview_in(tab, "station") == ("4.5 → 4.5", 1) and lights_up(tab, "station", "Abe")
+}
+
+fn lights_up(tab: BrowserTab, shop: Str, name: Str) -> Bool {
+  spotlight = tab.bounding_box(css(".{shop} .spotlight"))
+  spotlight.overlaps(tab.bounding_box(css(".{shop} .name", text: name)))
+}
+
+test "a button previews its move in the line that the rival has just changed" {
+  tab = open_tab("/")
+  tab.click("Leave a bag by Ada")
+  label = "Advance to serve Gia and Hal"
+  if each(true, false) { tab.hover(label) } else { tab.focus(label) }
+  wait(2s)
+  expect tab.has_text(css(".news"), "Juno swapped Kit with Ida")
+  expect preview_in(tab, "post_office") == ("9.5 → 6", 2)
+}
+
+test "a button that was only tapped, or clicked and then left, previews nothing" {
+  tab = open_tab("/")
+  if each(true, false) {
+    tab.tap(abe)
+  } else {
+    tab.click(abe)
+    tab.hover(css("h1"))
+  }
+
+  wait(2s)
+  expect tab.is_focused("Advance to serve Cy") and preview_in(tab, "station") == ("Settled", 0)
+  tab.press("u")
+  expect preview_in(tab, "station") == ("≈ 4.5", 0)
+}
