@@ -31,7 +31,8 @@ When nobody in a line has an excuse left, they're all served. Two waits in a row
 - There are five **lessons**, four **rivals** and numbered **days**. Two days may deal the same lines.
 - The browser keeps the day's game and the lessons that you've passed, and its tabs share them. New game, Next day, Retry and Undo drop turns without asking, and a lesson that's under way isn't kept. A day is short, and can be dealt again by its number.
 - Until you pick or point at a line, the **close-up** shows the advised line if Advice is on, or else a drill's threatened line. That starts over with each day, lesson or drill that you open. While Advice is on but names no line, it shows the most urgent.
-- A move that leaves a settled line settled previews as "Settled". A bad number for a day or a drill gets a sentence that says why.
+- On your turn, the button that's under your mouse or a held finger, or that you're on by keyboard, **previews** its move in the line as it now stands. If you're on two of one line's buttons, it's the one that you came to last. A button that you only tapped, or clicked and then left, previews nothing, even after U or W. A move that leaves a settled line settled previews as "Settled".
+- A bad number for a day or a drill gets a sentence that says why.
 
 ## Most urgent first
 
@@ -102,7 +103,8 @@ The rules under the next four headings are proved, by the claims that are named 
 - That each reason is put into the right sentence, and that an estimate says to wait when it should.
 - That after a rival's wait, ending the day never pays you more in a line than its Go 1st.
 - That *Solve it exactly* gives solved advice, and that turns get marks. The claims would allow a coach that never solved anything. The hardest days that were found take under a third of the search's budget. If it ran out, the advice would stay an estimate and the turn wouldn't be marked.
-- All that the page shows, including that it draws the proved figures and labels in the right places, and each counter's sign. That takes in the wording of the sentence by Wait, that no button jumps as it comes and goes, and that a gauge's figures and words follow its own line alone. A gauge's preview of the move that you're pointing at isn't one of those, and only shows on your turn.
+- All that the page shows, including that it draws the proved figures and labels in the right places, and each counter's sign. That takes in the wording of the sentence by Wait, that no button jumps as it comes and goes, and that a gauge's figures and words follow its own line alone. A gauge's preview isn't one of those.
+- That just the buttons that you're on are previewed, in the lines as they stand. preview_sessions.tests checks every line against the rules after each step of random sessions, by mouse, finger and keyboard.
 - That drill N is the first such threat of day N as it's played against Stella, and which drill each button opens. Days 1 to 100 are counted. It's proved that a position is only passed over if it has no threat or its calls are too close (`drill_at`), and that the next day tried is the lowest that's neither called nor noted as having no drill (`Record.untried_above`).
 - That the order is set when it should be and otherwise holds still, that each line keeps its own people, buttons, gauge and focus, and that the switch changes nothing else. sorting.stet has claims that are tested after each event, and sorting_sessions.tests plays the same sessions with the switch and without it. The Tab key is tested, but no screen reader was tried. keyboard.tests checks that the focus is in view after each change of order, in random sessions in six sizes of window.
 - That a covered drill gives nothing away. A covered gauge is drawn without its line, the lines aren't sorted, hints.stet has a claim that there's no advice, and a test points at moves and presses the keys.

@@ -50,3 +50,30 @@ test "a button that was only tapped, or clicked and then left, previews nothing"
   tab.press("u")
   expect preview_in(tab, "station") == ("≈ 4.5", 0)
 }
+
+test "a clicked button isn't previewed once its line has been sorted away from the mouse" {
+  tab = open_tab("/")
+  tab.click("Most urgent first")
+  top = tab.bounding_box(css(".station")).y
+  tab.click(abe)
+  wait(2s)
+  expect tab.bounding_box(css(".station")).y > top + 200.0
+  expect preview_in(tab, "station") == ("Settled", 0)
+}
+
+test "a button that went from under the mouse isn't previewed when Undo brings it back" {
+  tab = open_tab("/")
+  tab.click("Leave a bag by Ada")
+  tab.hover(css("h1"))
+  tab.press("u")
+  expect tab.is_visible("Leave a bag by Ada") and preview_in(tab, "bakery") == ("≈ 2", 0)
+}
+
+test "of two buttons in a line, the one that you came to last is previewed, and then the other" {
+  tab = open_tab("/")
+  tab.focus("Advance to serve Max")
+  tab.hover("Swap Raj with Otto")
+  expect preview_in(tab, "pharmacy") == ("3.5 → 7.3", 2)
+  tab.hover(css("h1"))
+  expect preview_in(tab, "pharmacy") == ("3.5 → 2", 1)
+}

@@ -1,4 +1,5 @@
 // One row of the street: a counter's rules, its line and its gauge.
+import browser
 import icons { Icon }
 import ../game { Turn }
 import ../hints
@@ -9,18 +10,38 @@ import ../signs { advance_sign, bag_sign, swap_sign, title_of }
 import ../solved { Solved }
 import ./figures { Suitcase }
 import ./gauge { CoveredGauge, Gauge }
-import ./moves { Moves }
+import ./moves { Moves, Pointer, keeps_button }
 import ./scene { Scene, describe }
 
+// A pointer came to the button for `move`, when the line stood as `line`.
+data Pointing { by: Pointer, move: Move, line: Line }
+
 pub view LineRow(at: Size, part: Frozen<Solved>, on.visit) {
-  var pointed: Move? = none
-  live preview = if session.is_your_turn { @pointed } else { none }
+  // If you're on two of a line's buttons, the one that you came to last is previewed.
+  var pointings: List<Pointing> = []
+  live preview = if session.is_your_turn { @pointings.last()?.move } else { none }
+
+  fn leave(by: Pointer) { @pointings.retain(it => it.by != by) }
+
+  fn point(by: Pointer, move: Move) {
+    leave(by)
+    @pointings.push(Pointing { by, move, line: part.line })
+  }
 
   // A button that goes while it's under the pointer never says that the pointer has left.
-  task forget_pointer {
+  task forget_lost_buttons {
     restart on part.line
 
-    @pointed = none
+    @pointings.retain(it => keeps_button(it.line, part.line, it.move))
+  }
+
+  // Nor does one whose line changes places, so this listens for the pointer's arrival elsewhere.
+  fn notice_leaving(row: HTMLElement) {
+    document.on_pointerover(arrival => {
+      button = arrival.target?.as<Element>()?.closest(".move")
+      if row.contains(button) { return }
+      leave(if arrival.pointer_type == "touch" { :finger } else { :mouse })
+    })
   }
 
   // The pointer also enters a line when a dialog closes or the page shifts, and that isn't
@@ -39,6 +60,7 @@ pub view LineRow(at: Size, part: Frozen<Solved>, on.visit) {
     class="line {line.counter.name}"
     aria-label={title_of(line.counter)}
     tabindex="-1"
+    on.mount={notice_leaving(element)}
     on.pointerenter={@has_just_entered = true}
     on.pointermove={arrive()}
     on.pointerdown={arrive()}
@@ -56,7 +78,8 @@ pub view LineRow(at: Size, part: Frozen<Solved>, on.visit) {
           taken={taken}
           is_enabled={session.is_your_turn}
           on.play={session.play(:act(at, value))}
-          on.point={@pointed = value}
+          on.point={point(value.0, value.1)}
+          on.leave={leave(value)}
         />
       }
     </div>
