@@ -1,4 +1,4 @@
-import test_tabs { BrowserTab, css, role, wait }
+import test_tabs { BrowserTab, css, open_blank_tab, role, wait }
 import ./counter { Counter }
 import ./game { Game, Turn }
 import ./line { Line, Person, move_count, move_numbered }
@@ -54,6 +54,14 @@ pub fn brute_force(game: Game) -> Int {
 
   leads = all_turns(game).filter_map(turn => game.after(turn)).map(next => -brute_force(next))
   leads.max() else panic("waiting is always allowed")
+}
+
+pub fn open_phone(width: Int, height: Int) -> BrowserTab {
+  tab = open_blank_tab()
+  tab.add_touch_screen()
+  tab.visit("/")
+  tab.resize(width, height)
+  tab
 }
 
 pub fn start_day(tab: BrowserTab, day: Int, rival: Str = "Juno answers every threat") {

@@ -1,5 +1,5 @@
 import test_tabs { BrowserTab, css, open_tab, wait }
-import ../helpers { take_turns }
+import ../helpers { open_drill, open_phone, take_turns }
 
 with test_tabs
 
@@ -72,4 +72,35 @@ test "a fresh day's close-up is on the advised line, wherever the pointer was le
   expect subject(tab) == "Box office"
   tab.tap(css(".station .scene"))
   expect subject(tab) == "Station"
+}
+
+// Puts a finger on an element, and slides it up or down far enough to scroll the page.
+fn swipe_from(tab: BrowserTab, target: Str, distance: F64 = -100.0) {
+  tab.finger_down(target, 10.0, 10.0)
+  top = tab.bounding_box(css("h1")).y
+  tab.finger_move(target, 10.0, 10.0 + distance)
+  tab.finger_up()
+  expect tab.bounding_box(css("h1")).y != top
+}
+
+test "swiping down a phone leaves the close-up on the advised line, and a tap picks another" {
+  set_time_limit(120s)
+  tab = open_phone(390, 700)
+  if each(false, true) { tab.tap("Most urgent first") }
+  for shop in ["bakery", "station"] {
+    swipe_from(tab, css(".{shop} .sign"))
+    expect subject(tab) == "Post office"
+  }
+
+  tab.tap(css(".bakery h2"))
+  expect subject(tab) == "Bakery"
+}
+
+test "swiping from a verdict leaves the close-up on the threatened line" {
+  set_time_limit(120s)
+  tab = open_phone(390, 700)
+  open_drill(tab, 2)
+  tab.tap("Wait")
+  swipe_from(tab, css(".station .sign"))
+  expect subject(tab) == "Post office"
 }

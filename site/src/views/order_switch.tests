@@ -1,15 +1,12 @@
-import test_tabs { BrowserTab, css, open_blank_tab, open_tab, wait }
-import ../helpers { listed, take_turns }
+import test_tabs { BrowserTab, css, open_tab, wait }
+import ../helpers { listed, open_phone, take_turns }
 
 with test_tabs
 
 const switch = "Most urgent first"
 
 fn sorted_phone() -> BrowserTab {
-  tab = open_blank_tab()
-  tab.add_touch_screen()
-  tab.visit("/")
-  tab.resize(320, 740)
+  tab = open_phone(320, 740)
   tab.tap(switch)
   tab
 }
