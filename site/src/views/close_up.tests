@@ -74,11 +74,12 @@ test "a fresh day's close-up is on the advised line, wherever the pointer was le
   expect subject(tab) == "Station"
 }
 
-// Puts a finger on an element, and slides it up or down far enough to scroll the page.
-fn swipe_from(tab: BrowserTab, target: Str, distance: F64 = -100.0) {
+// Puts a finger on an element, and slides it whichever way the page has room to scroll.
+fn swipe_from(tab: BrowserTab, target: Str) {
   tab.finger_down(target, 10.0, 10.0)
   top = tab.bounding_box(css("h1")).y
-  tab.finger_move(target, 10.0, 10.0 + distance)
+  has_room_below = tab.bounding_box(css(".page")).height + top > 800.0
+  tab.finger_move(target, 10.0, if has_room_below { -40.0 } else { 60.0 })
   tab.finger_up()
   expect tab.bounding_box(css("h1")).y != top
 }
@@ -103,4 +104,37 @@ test "swiping from a verdict leaves the close-up on the threatened line" {
   tab.tap("Wait")
   swipe_from(tab, css(".station .sign"))
   expect subject(tab) == "Post office"
+}
+
+// Every part of every line, and the controls that a finger might come down on elsewhere.
+fn places_to_touch(tab: BrowserTab) -> List<Text> {
+  var places: List<Text> = [".order-switch label", ".scoreboard button:first-child"]
+  for row in 1..=tab.count(css(".line")) {
+    for part in [".sign", ".scene", ".moves > :first-child > .move", ":is(.gauge, .cover)"] {
+      places.push(".line:nth-child({row} of .line) {part}")
+    }
+
+    places.push(".close-up [role=tab]:nth-child({row})")
+  }
+
+  places.map(place => css(place)).filter(place => tab.count(place) == 1)
+}
+
+test "a swipe changes nothing, wherever it starts, and a tap on any line picks it" {
+  set_time_limit(240s)
+  tab = open_phone(390, 700)
+  for label in each("", "Lessons", "Drills", "Drills Wait").words() { tab.tap(label) }
+  before = tab.texts(css("main"))
+  places = places_to_touch(tab)
+  expect places.size > 12
+  for place in places {
+    swipe_from(tab, place)
+    expect tab.texts(css("main")) == before and tab.count(css(".spotlight")) == 0
+  }
+
+  if tab.count(css(".cover")) > 0 { return }
+  for name in tab.texts(css(".line h2")) {
+    tab.tap(css(".line h2", text: name))
+    expect subject(tab) == name
+  }
 }
