@@ -138,3 +138,11 @@ test "a swipe changes nothing, wherever it starts, and a tap on any line picks i
     expect subject(tab) == name
   }
 }
+
+test "the tap that calls a drill doesn't pick its line" {
+  set_time_limit(120s)
+  tab = open_phone(390, 700)
+  open_drill(tab, 4)
+  tab.tap("Leave a bag by Bea")
+  expect tab.is_visible("Right call") and subject(tab) == "Post office"
+}

@@ -45,7 +45,8 @@ pub view LineRow(at: Size, part: Frozen<Solved>, on.visit) {
   }
 
   // The pointer also enters a line when a dialog closes or the page shifts, and that isn't
-  // pointing.
+  // pointing. Nor is the touch of a finger or a pen, which may be about to scroll. If it turns out
+  // to be a tap, the browser sends a mousedown.
   var has_just_entered = false
 
   fn arrive() {
@@ -62,8 +63,8 @@ pub view LineRow(at: Size, part: Frozen<Solved>, on.visit) {
     tabindex="-1"
     on.mount={notice_leaving(element)}
     on.pointerenter={@has_just_entered = true}
-    on.pointermove={arrive()}
-    on.pointerdown={arrive()}
+    on.pointermove={if not event.touch and not event.pen { arrive() }}
+    on.mousedown={arrive()}
   >
     <Sign line={line}/>
     <div class="board">
