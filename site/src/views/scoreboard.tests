@@ -1,5 +1,5 @@
-import test_tabs { BoundingBox, BrowserTab, css, open_tab, wait }
-import ../helpers { sentence, take_turns }
+import test_tabs { BoundingBox, BrowserTab, css, open_tab, role, wait }
+import ../helpers { sentence, tab_to, take_turns }
 
 with test_tabs
 
@@ -50,4 +50,17 @@ test "no button jumps as the sentence comes and goes, even with the longest name
     expect sentence(tab) == "" and layout(tab) == start
     wait(2s)
   }
+}
+
+test "in a low window the scoreboard scrolls away, and leaves room for a move" {
+  set_time_limit(120s)
+  (width, height) = each((568, 270), (320, 180))
+  tab = open_tab("/")
+  tab.resize(width, height)
+  tab.hover(css(".station h2"))
+  bar = tab.bounding_box(css(".scoreboard"))
+  expect bar.y + bar.height <= 0.0
+  tab_to(tab, "Advance to serve Abe")
+  button = tab.bounding_box(role(:button, "Advance to serve Abe"))
+  expect 0.0 <= button.y <= F64(height) - button.height
 }
