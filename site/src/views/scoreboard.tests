@@ -64,3 +64,22 @@ test "in a low window the scoreboard scrolls away, and leaves room for a move" {
   button = tab.bounding_box(role(:button, "Advance to serve Abe"))
   expect 0.0 <= button.y <= F64(height) - button.height
 }
+
+// These widths have the scoreboard above the lines, in each of its layouts.
+test "the scoreboard only stays in a window 450 or more high, and never hides the focused move" {
+  set_time_limit(120s)
+  height = each(180, 449, 450)
+  tab = open_tab("/")
+  for width in [320, 568, 1184] {
+    tab.resize(width, height)
+    tab.focus(css(".line.station"))
+    for key in ["shift+tab", "tab"] {
+      for _ in 0..8 {
+        tab.press(key)
+        (move, bar) = (tab.bounding_box(css(".move:focus")), tab.bounding_box(css(".scoreboard")))
+        expect -1.0 < move.y < F64(height) - move.height + 1.0 and not move.overlaps(bar)
+        expect if height < 450 { bar.y < 0.0 } else { bar.y == 0.0 }
+      }
+    }
+  }
+}
