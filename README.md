@@ -32,6 +32,7 @@ When nobody in a line has an excuse left, they're all served. Two waits in a row
 - The browser keeps the day's game and the lessons that you've passed, and its tabs share them. New game, Next day, Retry and Undo drop turns without asking, and a lesson that's under way isn't kept. A day is short, and can be dealt again by its number.
 - You pick a line for the **close-up** by its tab, by a tap on the line, or by moving the mouse over it. A swipe that scrolls picks nothing, and a pen counts as a finger. Until you pick one, it shows the advised line if Advice is on, or else a drill's threatened line. That starts over with each day, lesson or drill that you open. While Advice is on but names no line, it shows the most urgent.
 - On your turn, the button that's under your mouse or a held finger, or that you're on by keyboard, **previews** its move in the line as it now stands. If you're on two of one line's buttons, it's the one that you came to last. A button that you only tapped, or clicked and then left, previews nothing, even after U or W. A move that leaves a settled line settled previews as "Settled".
+- In a narrow window the **scoreboard** is above the lines, and stays at the top as you scroll. If the window is under 450 pixels high, it scrolls away with the page.
 - A bad number for a day or a drill gets a sentence that says why.
 
 ## Most urgent first

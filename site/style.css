@@ -78,15 +78,20 @@ h2, h3 { font-family: var(--font-heading) }
 .chart .axis { fill: none; stroke: #c9bca5 }
 .chart .estimated { fill: none; stroke: var(--hot); stroke-width: 1.5; stroke-dasharray: 4 3 }
 
-/* In one column the score stays in view, and the coach comes before the lines that it talks about. */
+/* In one column the score comes first, and the coach before the lines that it talks about. */
 @media (max-width: 74rem) {
-  html { scroll-padding-top: 10.5rem }
   .page { max-width: 62rem; padding-inline: .5rem }
   .table-top { display: flex; flex-direction: column; align-items: stretch }
   .street, .sidebar { display: contents }
-  .scoreboard { position: sticky; top: 0; z-index: 1; order: -3; box-shadow: 0 2px 8px #0002 }
+  .scoreboard { order: -3 }
   .lesson, .drills { order: -2 }
   .coach, .call, .review { order: -1 }
+}
+
+/* There the score stays in view, unless the window is so low that the lines need all of it. */
+@media (max-width: 74rem) and (min-height: 450px) {
+  html { scroll-padding-top: 10.5rem }
+  .scoreboard { position: sticky; top: 0; z-index: 1; box-shadow: 0 2px 8px #0002 }
 }
 
 @media (max-width: 30rem) {

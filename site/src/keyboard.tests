@@ -104,7 +104,7 @@ test "after a tap or a click the page stays put, though the turn before was by k
 
 test "a verdict comes into view when a key calls a drill from the last line" {
   set_time_limit(120s)
-  (width, height) = each((390, 800), (700, 450))
+  (width, height) = each((390, 800), (700, 450), (320, 180))
   tab = sorted_day(1, width, height)
   tab.click("Drills")
   tab.press_in("Advance to serve Abe", each("enter", "space", "w"))
