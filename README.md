@@ -2,9 +2,9 @@
 
 A game in a web page, drawn in HTML and SVG. You and a rival hold places for clients at a bakery, a post office, a pharmacy, a box office and a station, and you may act in only one line each turn. A coach solves every line, and draws a gauge of how urgent it is. The gauges teach when to answer a threat and when to ignore it.
 
-    stet run --watch    # serves the page, and needs Node 22.15 or later
-    stet prove          # proves the claims
-    stet test           # runs the tests, some of them in Chromium
+    stet run --watch       # serves the page, and needs Node 22.15 or later
+    stet prove             # proves the claims
+    stet test --scripts    # runs the tests, some of them in Chromium
 
 It's written in Stet, whose pages are experimental. It has only been tried in Chromium.
 
@@ -50,7 +50,7 @@ When nobody in a line has an excuse left, they're all served. Two waits in a row
 - **The call.** A threat is a rival's move that leaves its line unsettled. A move of yours in that line answers it, and any other turn, even a wait, ignores it. Each call is worth the final lead that its best turn gives with perfect play, and the higher is right.
 - **Drill N** comes from day N against Stella, with the estimate's turn taken for you each time. It's your first turn facing a threat at which the calls differ by 2 or more. A day without one has no drill. Playing day N against Stella can show you drill N's position with its gauges. That's allowed, and a call on that drill still counts.
 - **Drills** opens the lowest drill that you haven't called, and **Next drill** the next such above this one. You can also type a number and open it. If its day has no drill, a sentence says so, and the board stays.
-- **Until you call,** the gauges, the close-up and all advice are covered. Pointing at a move still previews where people go. Pointing at a line doesn't steer the close-up, so a verdict's close-up always opens on the threatened line.
+- **Until you call,** the gauges, the close-up and all advice are covered, and nothing that's shown or told to a screen reader gives any line's gauge. Pointing at a move still previews where people go. Pointing at a line doesn't steer the close-up, so a verdict's close-up always opens on the threatened line.
 - **The verdict** comes after one turn, to which nobody replies. The board stays at the drill's position, uncovered, with your turn pointed out. Labeled Solved, it says whether the call was right, what each call is worth, and your turn's mark. Labeled Estimate, it says whether the gauges would answer, ignore or can't choose. To call again, open the drill afresh.
 - **Play it out** goes on from your turn against Prudence, as in a lesson, and shares the lessons' Advice switch. Undo, Retry and the review go back no further than the drill's position, and nothing played there is a call.
 - **The record** tallies your first call on each drill, by which call was right. Drills go by their number, so two days that deal the same lines are two drills in the record. A drill is **missed** while your latest call on it is wrong, and Missed opens the one whose latest call is oldest.
@@ -108,7 +108,7 @@ The rules under the next four headings are proved, by the claims that are named 
 - That just the buttons that you're on are previewed, in the lines as they stand. preview_sessions.tests checks every line against the rules after each step of random sessions, by mouse, finger and keyboard.
 - That drill N is the first such threat of day N as it's played against Stella, and which drill each button opens. Days 1 to 100 are counted. It's proved that a position is only passed over if it has no threat or its calls are too close (`drill_at`), and that the next day tried is the lowest that's neither called nor noted as having no drill (`Record.untried_above`).
 - That the order is set when it should be and otherwise holds still, that each line keeps its own people, buttons, gauge and focus, and that the switch changes nothing else. sorting.stet has claims that are tested after each event, and sorting_sessions.tests plays the same sessions with the switch and without it. The Tab key is tested, but no screen reader was tried. keyboard.tests checks that the focus is in view after each change of order, in random sessions in six sizes of window.
-- That a covered drill gives nothing away. A covered gauge is drawn without its line, the lines aren't sorted, hints.stet has a claim that there's no advice, and a test points at moves and presses the keys.
+- That a covered drill gives nothing away. A covered gauge is drawn without its line, the lines aren't sorted, hints.stet has a claim that there's no advice, and a test points at moves and presses the keys. Drill 1's words are pinned. test/covered_drills.mjs points at every move of the first 40 drills, blanks the people, tips, bags, moves, scores and threat, and expects all other markup to be the same in every one. It doesn't check that what it blanks is true, which the other tests do.
 - That the page gives the record one call for each drill that's opened and called, and none from a game that's played out, and that drills leave the saved day and lessons alone. drill_sessions.tests drives two tabs beside a model. A browser has no lock on its storage, so if two tabs saved within a few milliseconds, one call could be lost.
 - That the buttons and keys undo, retry and save, and that no day or lesson has a counter twice.
 - The rivals, the fairness of the deals, and the lessons.
@@ -117,7 +117,7 @@ A few conditions are checked as the page runs, and panic if a bug breaks them. F
 
 ## The code
 
-It's all in site/src.
+It's all in site/src, apart from one script in test/.
 
 | | |
 |-|-|
@@ -125,7 +125,7 @@ It's all in site/src.
 | What "exact" means | perfect_play, and splitting, which proves the bounds that let the search solve a whole day, and settled, for when no line is urgent |
 | The solvers | solved for one line, heat for its urgency, and position and search for the combined game |
 | The coach | gauges, closing for what a wait puts at stake, coach, briefing, coaching, history, review |
-| What there is to play | days, openings, lessons, rivals, drills and their record, and golden/, which has the pinned deals and saved game |
+| What there is to play | days, openings, lessons, rivals, drills and their record, and golden/, which has the pinned deals, saved game and covered drill |
 | The page | session, hints and sorting have its state, listing puts the lines in order, keyboard keeps the focus in view, and app and views/ draw it |
 
 A save has a day's number, a rival and the turns, and needs no version yet. **Any later change to a deal, a rule or what's saved must bring an old save back as the same game.** The drills' record is saved apart from it. That has each first call, which call was right, the missed drills and the days that were found to have no drill, so a change to the estimate or to Stella would put it out of date. The "Most urgent first" switch has a save of its own too.

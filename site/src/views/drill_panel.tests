@@ -43,6 +43,18 @@ test "nothing gives a drill away, even with sorting on, and Advice on in days an
   }
 }
 
+// Every word that's shown, and every picture's and button's name. If you change any, check by eye
+// that it tells nothing of a gauge. test/covered_drills.mjs compares the rest of the markup.
+const covered_drill_one: [u8] = embed "../golden/covered_drill_1.txt"
+
+test "drill 1 tells of its settled post office and its unsettled station in the same plain terms" {
+  tab = open_tab("/")
+  tab.click("Drills")
+  expect tab.screen().lines() == covered_drill_one.utf8_lossy().lines()
+  tab.click("Wait")
+  expect tab.texts(css(":is(.post_office, .station) .urgency")) == ["Settled", "≈ 9"]
+}
+
 test "a call uncovers the drill's own position, points out your turn, and gets no reply" {
   tab = open_tab("/")
   tab.click("Drills")
