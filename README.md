@@ -42,7 +42,7 @@ When nobody in a line has an excuse left, they're all served. Two waits in a row
 - **The order is set** when the switch is flipped, when a game opens or ends, and when your turn begins, also after Undo or Retry. It holds still while you point at moves and while the rival is thinking. A reload opens the game afresh.
 - **A covered drill keeps the usual order,** since sorting would give away the gauges that it covers. **It's sorted at its verdict,** when the gauges show and its one turn is over. So the lines can change places as you call, though no move can be pressed at a verdict.
 - The Tab key and a screen reader meet the lines in the order shown, and the focus stays in a line that changes places. The close-up's tabs and the receipts keep their own order.
-- **If the order changes while you play by keyboard,** the page scrolls until whatever has the focus in a line is in view and clear of the scoreboard, or its top is if it's too tall. You're playing by keyboard from a press of Tab, Enter, Space or one of the game's keys until your next tap or click, after which the page stays put. A drill's verdict comes into view however you called.
+- **If the order changes while you play by keyboard,** the page scrolls until whatever has the focus in a line is in view and clear of the scoreboard, or its top is if it's too tall. You're playing by keyboard from a press of Tab, Enter, Space or one of the game's keys until your next tap, swipe or click, after which the page stays put. A drill's verdict comes into view however you called.
 - Every line is shown once, with its own people, buttons and gauge. The switch never changes the advice, the rivals' turns, the scores or the saved game.
 
 ## Drills
