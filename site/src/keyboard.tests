@@ -1,6 +1,6 @@
 import random
 import test_tabs { BrowserTab, css, open_tab, role, wait }
-import ./helpers { listed, move_buttons, start_day, tab_to }
+import ./helpers { listed, move_buttons, start_day, tab_to, take_turns }
 
 with test_tabs
 
@@ -100,6 +100,26 @@ test "after a tap or a click the page stays put, though the turn before was by k
 
   // The coach's words, which are above the lines, may take one row more or less.
   expect (tab.bounding_box(css(".order-switch")).y - top).abs() < 25.0
+}
+
+test "after clicks, one of the game's keys brings the focus into view, and an arrow key doesn't" {
+  set_time_limit(120s)
+  tab = open_tab("/")
+  tab.resize(390, 800)
+  start_day(tab, 17)
+  tab.click(switch)
+  take_turns(tab, ["Advance to serve Gia and Hal"])
+  tab.click(role(:button, "Advance to serve Tess, Uma and Vic"))
+  key = each("left", "m")
+  tab.press(key)
+  expect tab.has_text(css(".news"), "Juno is thinking…")
+  wait(2s)
+  expect listed(tab).ends_with("Box office") and tab.is_focused(css(".line.box_office"))
+  if key == "m" {
+    expect_focus_in_view(tab, 800)
+  } else {
+    expect tab.bounding_box(css(focus_in_line)).y > 800.0
+  }
 }
 
 test "a verdict comes into view when a key calls a drill from the last line" {

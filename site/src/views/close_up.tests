@@ -1,5 +1,5 @@
 import test_tabs { BrowserTab, css, open_tab, wait }
-import ../helpers { open_drill, open_phone, take_turns }
+import ../helpers { open_drill, listed, open_phone, start_day, take_turns }
 
 with test_tabs
 
@@ -56,6 +56,24 @@ test "the close-up follows solved advice, even to a line that's less urgent" {
   expect subject(tab) == "Post office"
   tab.click("Solve it exactly")
   expect subject(tab) == "Bakery"
+}
+
+test "when no line is urgent or advised, the close-up is on the bakery, wherever that's listed" {
+  set_time_limit(120s)
+  tab = open_tab("/")
+  start_day(tab, 27)
+  tab.click("Most urgent first")
+  for label in [
+    "Advance to serve Abe", "Advance to serve Tess", "Swap Raj with Otto", "Swap Pia with Max",
+    "Swap Eve with Finn", "Swap Kit with Ida", "Advance to serve Kit and Jo", "Swap Eli with Dot",
+  ] {
+    tab.press_in(label, "enter")
+    wait(2s)
+  }
+
+  expect tab.texts(css(".advice h3")) == ["End the day"]
+  expect listed(tab) == "Post office, Box office, Station, Bakery, Pharmacy"
+  expect tab.texts(css(".urgency"))[3..] == ["Closed", "Closed"] and subject(tab) == "Bakery"
 }
 
 // The Start button is over a line, which the pointer rests on once the dialog has gone.

@@ -1,5 +1,5 @@
 import test_tabs { css, open_tab, wait }
-import ../helpers { start_day }
+import ../helpers { start_day, take_turns }
 
 with test_tabs
 
@@ -28,6 +28,19 @@ test "with advice off, nothing points to a line, but turns are still marked" {
   expect tab.count(css(".advised, .suggested, .advice h3")) == 0
   tab.click("Wait")
   expect tab.has_text(css(".mark"), "It cost you")
+}
+
+test "days have one Advice switch, lessons and drills share another, and a reload resets both" {
+  set_time_limit(120s)
+  tab = open_tab("/")
+  take_turns(tab, ["Advice", "Lessons", "Advice", "Drills", "Wait", "Play it out"])
+  expect tab.is_checked("Advice")
+  tab.click("Back to day 1")
+  expect not tab.is_checked("Advice")
+  tab.reload()
+  expect tab.is_checked("Advice")
+  tab.click("Lessons")
+  expect not tab.is_checked("Advice")
 }
 
 test "a threat that's level with the highest gauge isn't called one to ignore" {

@@ -1,4 +1,5 @@
 import test_tabs { css, open_tab, wait }
+import ../helpers { take_turns }
 
 with test_tabs
 
@@ -73,4 +74,21 @@ test "the day's game is still there after a lesson" {
   expect tab.texts(css(".scores dd")) == ["10", "15"]
   wait(2s)
   expect tab.is_visible("Juno moved here")
+}
+
+test "a passed lesson is kept through a reload, and the last lesson leads back to the day" {
+  set_time_limit(120s)
+  tab = open_tab("/")
+  take_turns(tab, ["Advance to serve Ada", "Lessons", "Swap Ben with Ada", "Swap Ida with Gia"])
+  expect tab.texts(css(".review h2")) == ["You win by 2"]
+  tab.reload()
+  tab.click("Lessons")
+  expect tab.texts(css(".lesson h2")) == ["A threat"]
+  expect tab.texts(css(".lesson button:has(.passed)")) == ["Lesson 1"]
+  take_turns(tab, ["Lesson 5", "Swap Cleo with Ben", "Swap Ida with Gia", "End day"])
+  expect tab.texts(css(".review h2")) == ["You win by 2"]
+  expect tab.texts(css(".review button")) == ["Receipts", "Play a full day"]
+  tab.click("Play a full day")
+  expect tab.is_visible("Day 1, against Juno, who answers every threat")
+  expect tab.texts(css(".scores dd")) == ["13", "0"]
 }

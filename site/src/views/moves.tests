@@ -1,4 +1,5 @@
-import test_tabs { BrowserTab, css, open_tab, wait }
+import test_tabs { BrowserTab, css, open_tab, role, wait }
+import ../helpers { open_phone }
 
 with test_tabs
 
@@ -76,4 +77,35 @@ test "of two buttons in a line, the one that you came to last is previewed, and 
   expect preview_in(tab, "pharmacy") == ("3.5 → 7.3", 2)
   tab.hover(css("h1"))
   expect preview_in(tab, "pharmacy") == ("3.5 → 2", 1)
+}
+
+test "a held finger previews a move, and makes it only if it lifts without sliding" {
+  set_time_limit(120s)
+  tab = open_phone(390, 700)
+  button = css("[aria-label='Swap Raj with Otto']")
+  tab.finger_down(button, 10.0, 10.0)
+  expect preview_in(tab, "pharmacy") == ("3.5 → 7.3", 2)
+  expect tab.texts(css(".close-up h2")) == ["Post office"]
+  if each(true, false) {
+    tab.finger_move(button, 10.0, -60.0)
+    tab.finger_up()
+    expect preview_in(tab, "pharmacy") == ("≈ 3.5", 0) and tab.count(css(".spotlight")) == 0
+    expect tab.is_disabled("Undo") and tab.texts(css(".close-up h2")) == ["Post office"]
+  } else {
+    tab.finger_up()
+    expect tab.has_text(css(".news"), "You swapped Raj with Otto at the pharmacy.")
+    expect tab.texts(css(".close-up h2")) == ["Pharmacy"]
+  }
+}
+
+test "a button that was clicked and left is previewed once the keyboard comes back to it" {
+  tab = open_tab("/")
+  tab.click(abe)
+  wait(2s)
+  tab.hover(css("h1"))
+  expect preview_in(tab, "station") == ("Settled", 0)
+  tab.press("tab")
+  tab.press("shift+tab")
+  expect tab.is_focused(role(:button, "Advance to serve Cy"))
+  expect preview_in(tab, "station") == ("0 → 1.5", 1) and tab.count(css(".spotlight")) == 1
 }
