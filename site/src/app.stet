@@ -2,9 +2,9 @@ import icons { Icon }
 import widgets/shortcuts
 import widgets/tooltips
 import ./commands { all_commands, run }
-import ./hints
 import ./keyboard
 import ./lessons { Lesson }
+import ./picking
 import ./session
 import ./sorting
 import ./views/close_up { CloseUp }
@@ -42,7 +42,7 @@ view Page() {
         if session.drill is some(drill) { <DrillBar day={drill.day}/> }
         <OrderSwitch/>
         for at in sorting.order key at {
-          <LineRow at={at} part={session.history.now.parts[at]} on.visit={session.inspect(at)}/>
+          <LineRow at={at} part={session.history.now.parts[at]}/>
         }
       </div>
       <div class="sidebar">
@@ -59,8 +59,8 @@ view Page() {
           }
           <CloseUp
             position={session.history.now}
-            at={hints.close_up_line}
-            on.select={session.inspect(value)}
+            at={picking.close_up_line}
+            on.select={picking.pick(value)}
           />
         }
       </div>

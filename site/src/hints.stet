@@ -2,7 +2,6 @@
 import ./briefing { Briefing, brief }
 import ./coach { Advice }
 import ./game { Game, Turn }
-import ./position { most_urgent_first }
 import ./session
 
 // Advice would give a lesson away, so there it starts switched off. A drill that's played out
@@ -33,17 +32,6 @@ tested claim if @advice is some(:solved(solution)) { solution.game == session.ga
 pub live shown_turn: Turn? = if @asked_for_move == session.game { @advice?.turn() } else { none }
 
 tested claim if session.is_covered { @briefing is none and @shown_turn is none }
-
-pub live close_up_line: Size =
-  session.inspected else advised_line() else session.drill?.threat else 0
-
-fn advised_line() -> Size? {
-  if not @wants_advice { return none }
-  if @advice?.turn() is some(:act(at, _)) { return at }
-
-  // No line is advised while the rival thinks, but the most urgent is the likeliest to be next.
-  most_urgent_first(session.history.now.parts).first()
-}
 
 pub fn set_wants_advice(is_wanted: Bool) {
   if session.occasion is :day {

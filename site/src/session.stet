@@ -45,9 +45,6 @@ pub var history = saved_game()
 // This tells a game that has just been opened from one that has been played to the same position.
 pub var games_opened = 0
 
-// The line that you last picked or pointed at, since this game was opened.
-pub var inspected: Size? = none
-
 pub live day = @saved.value.day
 pub live has_begun_day = not @saved.value.turns.is_empty()
 pub live days_rival = @saved.value.rival
@@ -137,16 +134,10 @@ pub fn start_drill_above(number: Int) -> Bool {
   }
 }
 
-// You can't help pointing at lines to make a call, and there's no close-up to steer until then.
-pub fn inspect(at: Size) {
-  if not @is_covered { @inspected = at }
-}
-
 fn open(take chosen: Occasion, take start: History) {
   @occasion = chosen
   @history = start
   @games_opened += 1
-  @inspected = none
 }
 
 fn saved_game() -> History { replay(deal(@saved.value.day), @saved.value.turns) }

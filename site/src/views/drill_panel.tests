@@ -94,16 +94,6 @@ test "a drill takes one call until it's opened afresh" {
   expect verdict_on(tab)[0] == "Wrong call"
 }
 
-test "the close-up opens on the threatened line, wherever you made your call" {
-  tab = open_tab("/")
-  tab.click("Bakery close-up")
-  open_drill(tab, 4)
-  take_turns(tab, ["Leave a bag by Bea"])
-  expect tab.texts(css(".close-up h2")) == ["Post office"]
-  tab.hover(css(".pharmacy .scene"))
-  expect tab.texts(css(".close-up h2")) == ["Pharmacy"]
-}
-
 test "a drill is played out against Prudence, from your turn and no earlier" {
   set_time_limit(120s)
   tab = open_tab("/")

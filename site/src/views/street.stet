@@ -1,75 +1,35 @@
 // One row of the street: a counter's rules, its line and its gauge.
-import browser
 import icons { Icon }
 import ../game { Turn }
 import ../hints
 import ../line { Line, Move }
+import ../picking { PickableLine }
+import ../previewing { line_preview }
 import ../session
 import ../side { Side }
 import ../signs { advance_sign, bag_sign, swap_sign, title_of }
 import ../solved { Solved }
 import ./figures { Suitcase }
 import ./gauge { CoveredGauge, Gauge }
-import ./moves { Moves, Pointer, keeps_button }
+import ./moves { Moves }
 import ./scene { Scene, describe }
 
-// A pointer came to the button for `move`, when the line stood as `line`.
-data Pointing { by: Pointer, move: Move, line: Line }
-
-pub view LineRow(at: Size, part: Frozen<Solved>, on.visit) {
-  // If you're on two of a line's buttons, the one that you came to last is previewed.
-  var pointings: List<Pointing> = []
-  live preview = if session.is_your_turn { @pointings.last()?.move } else { none }
-
-  fn leave(by: Pointer) { @pointings.retain(it => it.by != by) }
-
-  fn point(by: Pointer, move: Move) {
-    leave(by)
-    @pointings.push(Pointing { by, move, line: part.line })
-  }
-
-  // A button that goes while it's under the pointer never says that the pointer has left.
-  task forget_lost_buttons {
-    restart on part.line
-
-    @pointings.retain(it => keeps_button(it.line, part.line, it.move))
-  }
-
-  // Nor does one whose line changes places, so this listens for the pointer's arrival elsewhere.
-  fn notice_leaving(row: HTMLElement) {
-    document.on_pointerover(arrival => {
-      button = arrival.target?.as<Element>()?.closest(".move")
-      if row.contains(button) { return }
-      leave(if arrival.pointer_type == "touch" { :finger } else { :mouse })
-    })
-  }
-
-  // The pointer also enters a line when a dialog closes or the page shifts, and that isn't
-  // pointing. Nor is the touch of a finger or a pen, which may be about to scroll. If it turns out
-  // to be a tap, the browser sends a mousedown.
-  var has_just_entered = false
-
-  fn arrive() {
-    if @has_just_entered { on.visit() }
-    @has_just_entered = false
-  }
+pub view LineRow(at: Size, part: Frozen<Solved>) {
+  live preview = line_preview(part.line.counter)
 
   line = part.line
   taken = move_in(session.judged_step?.turn, at)
 
-  <section
+  <PickableLine
+    at={at}
     class="line {line.counter.name}"
     aria-label={title_of(line.counter)}
     tabindex="-1"
-    on.mount={notice_leaving(element)}
-    on.pointerenter={@has_just_entered = true}
-    on.pointermove={if not event.touch and not event.pen { arrive() }}
-    on.mousedown={arrive()}
   >
     <Sign line={line}/>
     <div class="board">
       <Flags at={at}/>
-      <Scene line={line} preview={if taken is none { @preview } else { taken }}/>
+      <Scene line={line} preview={if taken is none { @preview.move } else { taken }}/>
       if line.is_closed() {
         <p class="all-served">{describe(line)}</p>
       } else {
@@ -78,14 +38,13 @@ pub view LineRow(at: Size, part: Frozen<Solved>, on.visit) {
           suggested={move_in(hints.shown_turn, at)}
           taken={taken}
           is_enabled={session.is_your_turn}
+          preview={@preview}
           on.play={session.play(:act(at, value))}
-          on.point={point(value.0, value.1)}
-          on.leave={leave(value)}
         />
       }
     </div>
-    if session.is_covered { <CoveredGauge/> } else { <Gauge part={part} preview={@preview}/> }
-  </section>
+    if session.is_covered { <CoveredGauge/> } else { <Gauge part={part} preview={@preview.move}/> }
+  </PickableLine>
 }
 
 fn move_in(turn: Turn?, line: Size) -> Move? {
