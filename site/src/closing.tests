@@ -1,7 +1,7 @@
 // What the page says is at stake when the day ends.
 import test_tabs { BrowserTab, css, open_tab, wait }
 import ./counter { Counter }
-import ./helpers { sentence, start_day, take_turns }
+import ./page_helpers { sentence, start_day, take_turns }
 import ./rivals { Rival }
 import ./signs { the }
 

@@ -1,6 +1,6 @@
 import ./days { deal }
-import ./helpers { legal_turns }
 import ./notation { line_of }
+import ./rule_helpers { wander }
 
 // The rival has just moved up to second place, and threatens to take the 12 from you. That's now an
 // urgency of 8, and `elsewhere` is the only other line.
@@ -63,15 +63,11 @@ test "after a wait, an estimate ends the day only for a side that gains by it" {
 test "an estimate lies between going second everywhere and going first everywhere" {
   set_time_limit(120s)
   for day in 1..=60 {
-    var position = Position(deal(day)), count = 0
-    while not position.game.is_over() {
-      parts = position.parts
+    for stop in wander(deal(day), day) {
+      parts = stop.position.parts
       least = parts.sum(part => part.moving_second(:you)) * ticks_per_coin
       most = parts.sum(part => part.moving_first(:you)) * ticks_per_coin
-      expect least <= estimate(position).your_lead() <= most
-      turns = legal_turns(position.game)
-      count += day
-      position = position.after(turns[count % turns.size]) else panic("that turn isn't allowed")
+      expect least <= estimate(stop.position).your_lead() <= most
     }
   }
 }

@@ -2,8 +2,8 @@ import ./coach { reason_for, work_out }
 import ./days { deal }
 import ./game { Turn }
 import ./heat { ticks_per_coin }
-import ./helpers { legal_turns }
 import ./lessons { Lesson }
+import ./rule_helpers { legal_turns, wander }
 
 // The mover's final lead after this turn, in ticks.
 fn result_of(position: Position, turn: Turn) -> Int {
@@ -77,15 +77,7 @@ test "all that the coach says of a solved game is true, through lessons and whol
   var checked = Set<Text>()
   for start in Lesson.all.map(lesson => lesson.start()) + [deal(1), deal(2)] {
     for stride in [1, 4, 7] {
-      var position = Position(start), last: Turn? = none, count = 0
-      while not position.game.is_over() {
-        checked.add(check_remark(position, last))
-        turns = legal_turns(position.game)
-        count += stride
-        turn = turns[count % turns.size]
-        position = position.after(turn) else panic("that turn isn't allowed")
-        last = turn
-      }
+      for stop in wander(start, stride) { checked.add(check_remark(stop.position, stop.last)) }
     }
   }
 

@@ -1,7 +1,7 @@
 import codec
 import sha256
-import ./helpers { written }
 import ./lessons { Lesson }
+import ./rule_helpers { written }
 import ./solved { Solved }
 import ./words { coins }
 

@@ -2,7 +2,7 @@
 // show the record that the log gives, and nothing else may have been saved.
 import random
 import test_tabs { BrowserTab, css, open_tab, wait }
-import ./helpers { open_drill, record_on, take_turns }
+import ./page_helpers { open_drill, record_on, take_turns }
 
 with test_tabs
 

@@ -1,7 +1,7 @@
 import ./coach { work_out }
 import ./heat { ticks_per_coin }
-import ./helpers { legal_turns }
 import ./history { History }
+import ./rule_helpers { legal_turns }
 import ./words { turn_taken }
 
 fn summary(day: Day) -> Text {

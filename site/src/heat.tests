@@ -1,6 +1,6 @@
 import ./counter { Counter }
-import ./helpers { Spot, line_from }
 import ./notation { line_of }
+import ./rule_helpers { Spot, line_from }
 import ./solved { solve }
 
 fn urgency_and_mean(counter: Counter, text: Str) -> (F64, F64) {

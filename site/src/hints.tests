@@ -5,12 +5,12 @@ import test_tabs { BrowserTab, css, open_tab, wait }
 import ./coach { estimate, reason_for, work_out }
 import ./coaching { explain, forecast }
 import ./days { deal }
-import ./helpers { legal_turns }
 import ./lessons { Lesson }
 import ./position { Position }
 import ./rivals { Rival }
-import ./views/scene { describe }
+import ./rule_helpers { legal_turns }
 import ./words { move_label }
+import ./views/scene { describe }
 
 with test_tabs
 

@@ -1,6 +1,6 @@
 import random
 import test_tabs { BrowserTab, css, open_tab, role, wait }
-import ./helpers { listed, move_buttons, start_day, tab_to, take_turns }
+import ./page_helpers { listed, move_buttons, start_day, tab_to, take_turns }
 
 with test_tabs
 

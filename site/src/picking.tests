@@ -1,5 +1,5 @@
 import test_tabs { BrowserTab, css, open_tab, wait }
-import ./helpers { open_drill, listed, open_phone, start_day, take_turns }
+import ./page_helpers { open_drill, listed, open_phone, start_day, take_turns }
 
 with test_tabs
 

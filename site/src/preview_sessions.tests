@@ -5,9 +5,9 @@ import random
 import test_tabs { BrowserTab, css, open_tab, wait }
 import ./days { deal }
 import ./game { Game, Turn }
-import ./helpers { move_buttons, start_day }
 import ./history { replay }
 import ./line { Line, Move, move_count, move_numbered }
+import ./page_helpers { move_buttons, start_day }
 import ./solved { solve }
 import ./words { coins, move_label }
 

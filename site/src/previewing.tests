@@ -1,5 +1,5 @@
 import test_tabs { BrowserTab, css, open_tab, role, wait }
-import ./helpers { open_phone }
+import ./page_helpers { open_phone }
 
 with test_tabs
 

@@ -1,7 +1,7 @@
 import ./days { deal }
 import ./game { Game }
-import ./helpers { legal_turns }
 import ./notation { line_of }
+import ./rule_helpers { Stop, counted_out, legal_turns, walk }
 
 test "each rival meets the same threat in their own way" {
   // The first line has your threat, the second a swap that can wait, and the third the real fight.
@@ -15,20 +15,23 @@ test "each rival meets the same threat in their own way" {
 
 test "a rival plays legally to the end, whatever you do" {
   (rival, stride) = (each(Rival.all), each(1, 7))
-  var position = Position(deal(stride)), last: Turn? = none, count = 0
-  while not position.game.is_over() {
-    turns = ranked_turns(position)
-    count += stride
+  _ = walk(deal(stride), stop => {
+    position = stop.position
     turn = if position.game.mover is :you {
-      turns[count % turns.size]
+      counted_out(ranked_turns(position), stride * (stop.taken + 1))
     } else {
-      rival.choose(position, last)
+      rival.choose(position, stop.last)
     }
 
     expect position.game.after(turn) is not none
-    position = position.after(turn) else panic("that turn isn't allowed")
-    last = turn
-  }
+    turn
+  })
+}
+
+// You never wait while you have a move.
+fn eager_turn(stop: Stop, stride: Int) -> Turn {
+  moves = legal_turns(stop.position.game).filter(turn => turn is not :wait)
+  if moves.is_empty() { :wait } else { counted_out(moves, stride * (stop.taken / 2 + 1)) }
 }
 
 // Go 1st supposes that nobody has just waited. It's still exact on your turn, as long as no rival
@@ -38,24 +41,17 @@ test "after a rival's wait, no line gives you more by closing than its Go 1st sa
   rival = each(Rival.all)
   var waits = 0
   for day in 1..=12 {
-    var position = Position(deal(day)), last: Turn? = none, count = 0
-    while not position.game.is_over() {
-      var turn: Turn = :wait
-      if position.game.mover is :rival {
-        turn = rival.choose(position, last)
-      } else {
-        if position.game.other_waited {
-          waits += 1
-          expect position.parts.all(part => part.line.lead(:you) <= part.moving_first(:you))
-        }
+    stops = walk(deal(day), stop => match stop.position.game.mover {
+      :you => eager_turn(stop, day)
+      :rival => rival.choose(stop.position, stop.last)
+    })
 
-        moves = legal_turns(position.game).filter(legal => legal is not :wait)
-        count += day
-        if not moves.is_empty() { turn = moves[count % moves.size] }
+    for stop in stops {
+      position = stop.position
+      if position.game.mover is :you and position.game.other_waited {
+        waits += 1
+        expect position.parts.all(part => part.line.lead(:you) <= part.moving_first(:you))
       }
-
-      position = position.after(turn) else panic("that turn isn't allowed")
-      last = turn
     }
   }
 

@@ -1,8 +1,8 @@
 import ./counter { Counter }
 import ./days { deal }
 import ./gauges { ranked_turns }
-import ./helpers { Spot, brute_force, line_from }
 import ./notation { line_of }
+import ./rule_helpers { Spot, brute_force, line_from }
 
 fn solution_of(game: Game, max_steps: Size = 10_000) -> Solution? {
   position = Position(game)

@@ -1,5 +1,5 @@
 import test_tabs { css, open_tab, wait }
-import ./helpers { follow_the_solver, open_drill, take_turns }
+import ./page_helpers { follow_the_solver, open_drill, take_turns }
 
 with test_tabs
 

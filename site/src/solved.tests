@@ -1,7 +1,7 @@
 import ./counter { Counter }
 import ./game { Game }
-import ./helpers { Spot, brute_force, line_from }
 import ./notation { line_of }
+import ./rule_helpers { Spot, brute_force, line_from }
 
 fn results(counter: Counter, text: Str) -> (Int, Int) {
   solved = solve(line_of(counter, text))

@@ -1,5 +1,5 @@
 import test_tabs { BrowserTab, css, open_tab, role, wait }
-import ./helpers { follow_the_solver, listed, open_drill, start_day, take_turns }
+import ./page_helpers { follow_the_solver, listed, open_drill, start_day, take_turns }
 
 with test_tabs
 

@@ -2,7 +2,7 @@
 // what the order should be, and all else has to be the same in both.
 import random
 import test_tabs { BrowserTab, css, open_tab, wait }
-import ./helpers { listed, open_drill, start_day }
+import ./page_helpers { listed, open_drill, start_day }
 
 with test_tabs
 

@@ -1,5 +1,5 @@
 import test_tabs { BrowserTab, css, open_tab, wait }
-import ../helpers { open_drill, record_on, take_turns, verdict_on }
+import ../page_helpers { open_drill, record_on, take_turns, verdict_on }
 
 with test_tabs
 

@@ -1,5 +1,5 @@
 import test_tabs { BrowserTab, css, open_tab, wait }
-import ../helpers {
+import ../page_helpers {
   follow_the_solver, listed, open_drill, record_on, sentence, take_turns, verdict_on,
 }
 

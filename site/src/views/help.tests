@@ -1,5 +1,5 @@
 import test_tabs { css, open_tab, wait }
-import ../helpers { start_day, take_turns }
+import ../page_helpers { start_day, take_turns }
 
 with test_tabs
 

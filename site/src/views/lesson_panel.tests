@@ -1,5 +1,5 @@
 import test_tabs { css, open_tab, wait }
-import ../helpers { take_turns }
+import ../page_helpers { take_turns }
 
 with test_tabs
 

@@ -1,5 +1,5 @@
 import test_tabs { BrowserTab, css, open_tab, wait }
-import ../helpers { listed, open_phone, take_turns }
+import ../page_helpers { listed, open_phone, take_turns }
 
 with test_tabs
 

@@ -1,5 +1,5 @@
 import test_tabs { css, open_tab, wait }
-import ../helpers { follow_the_solver }
+import ../page_helpers { follow_the_solver }
 
 with test_tabs
 

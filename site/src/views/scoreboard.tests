@@ -1,5 +1,5 @@
 import test_tabs { BoundingBox, BrowserTab, css, open_tab, role, wait }
-import ../helpers { sentence, tab_to, take_turns }
+import ../page_helpers { sentence, tab_to, take_turns }
 
 with test_tabs
 
