@@ -1,4 +1,5 @@
 import test_tabs { css, open_tab, wait }
+import ./page_helpers { layout_widths, open_window }
 
 with test_tabs
 
@@ -172,8 +173,7 @@ test "the page survives random use" {
 }
 
 test "a long day's number doesn't push New game off a phone" {
-  tab = open_tab("/")
-  tab.resize(360, 740)
+  tab = open_window(360, 740)
   tab.click("New game")
   tab.type(css("[inputmode]"), "202701081213")
   tab.click("Start")
@@ -183,8 +183,7 @@ test "a long day's number doesn't push New game off a phone" {
 }
 
 test "the page fits a phone, even with the longest name" {
-  tab = open_tab("/")
-  tab.resize(360, 740)
+  tab = open_window(360, 740)
   expect not tab.overflows_horizontally(css("html"))
   tab.click("Lessons")
   tab.click("Lesson 2")
@@ -195,15 +194,13 @@ test "the page fits a phone, even with the longest name" {
 }
 
 test "on a small phone, each of a counter's rules takes two rows at most" {
-  tab = open_tab("/")
-  tab.resize(320, 740)
+  tab = open_window(320, 740)
   row = tab.bounding_boxes(css(".sign b"))[0].height
   for rule in tab.bounding_boxes(css(".sign li span")) {
     expect rule.width > 250.0 and rule.height < 2.5 * row
   }
 }
 
-// Each width but the first is the narrowest that has its layout.
 test "every screen fits every layout, even on the last day that there is" {
   set_time_limit(120s)
   tab = open_tab("/")
@@ -213,7 +210,7 @@ test "every screen fits every layout, even on the last day that there is" {
   for label in ["Start", "How to play", "Got it", "Lessons", "Wait", "Receipts"] {
     tab.click(label)
     wait(2s)
-    for width in [320, 481, 833, 1185] {
+    for width in layout_widths {
       tab.resize(width, 740)
       expect not tab.overflows_horizontally(css("html, .scoreboard, dialog, .receipts div"))
     }

@@ -1,24 +1,11 @@
 // What the page says is at stake when the day ends.
 import test_tabs { BrowserTab, css, open_tab, wait }
 import ./counter { Counter }
-import ./page_helpers { sentence, start_day, take_turns }
+import ./page_helpers { figures, gauge, notes, readings, sentence, start_day, take_turns }
 import ./rivals { Rival }
 import ./signs { the }
 
 with test_tabs
-
-// The words under each dial.
-fn notes(tab: BrowserTab) -> List<Text> { tab.texts(css(".urgency + small")) }
-
-// One figure from each gauge that has it.
-fn figures(tab: BrowserTab, name: Str) -> List<Text> {
-  tab.texts(css(".results > div"))
-    .filter_map(row => row.strip_prefix("{name} ").map(it => Text(it)))
-}
-
-fn gauge(tab: BrowserTab, counter: Str) -> Text {
-  tab.texts(css(".{counter} :is(.urgency, .urgency + small, .results > div)")).join(", ")
-}
 
 // Juno has just waited, and every line is settled or closed.
 fn late_on_day_27() -> BrowserTab {
@@ -35,11 +22,12 @@ test "a settled line that still needs a move doesn't say that there's no hurry" 
   set_time_limit(120s)
   tab = late_on_day_27()
   expect tab.texts(css(".scores dd")) == ["72", "51"]
-  expect tab.texts(css(".urgency")) == ["Closed", "Settled", "Closed", "Settled", "Settled"]
+  expect readings(tab) == ["Closed", "Settled", "Closed", "Settled", "Settled"]
   expect notes(tab) == ["no hurry", "no hurry", "no hurry", "no hurry", "collect 5"]
   expect tab.texts(css(".collect")) == ["collect 5"]
   expect figures(tab, "Final") == ["−6", "0"] and figures(tab, "As it stands") == ["−3", "+9", "−1"]
-  expect gauge(tab, "station") == "Settled, collect 5, Go 1st +4, Go 2nd +4, As it stands −1"
+  expect gauge(tab, "station")
+    == ["Settled", "collect 5", "Go 1st +4", "Go 2nd +4", "As it stands −1"]
   expect sentence(tab) == "End the day now and Juno wins by 1."
   tab.click("End day")
   expect tab.texts(css(".scores dd")) == ["85", "86"]
@@ -88,7 +76,7 @@ test "with Advice off, the page still shows what a wait puts at stake" {
   tab = open_tab("/")
   start_day(tab, 2)
   take_turns(tab, ["Advice", "Leave a bag by Otto"])
-  pharmacy = "Settled, collect 6, Go 1st −6, Go 2nd −6, As it stands −12"
+  pharmacy: List<Text> = ["Settled", "collect 6", "Go 1st −6", "Go 2nd −6", "As it stands −12"]
   expect not tab.is_checked("Advice") and gauge(tab, "pharmacy") == pharmacy
   expect sentence(tab) == "If Juno waits too, Juno wins by 5."
   tab.click("Wait")
@@ -103,10 +91,12 @@ test "a line may take more than one move to collect" {
   tab = open_tab("/")
   start_day(tab, 37, rival: "Stella follows the gauges")
   for _ in 0..7 { take_turns(tab, ["Show the move", css(".suggested")]) }
-  expect gauge(tab, "station") == "Settled, collect 5, Go 1st −9, Go 2nd −9, As it stands −14"
+  expect gauge(tab, "station")
+    == ["Settled", "collect 5", "Go 1st −9", "Go 2nd −9", "As it stands −14"]
   expect sentence(tab) == "End the day now and Stella wins by 1."
   take_turns(tab, ["Swap Flo with Eli"])
-  expect gauge(tab, "station") == "Settled, collect 3, Go 1st −9, Go 2nd −9, As it stands −12"
+  expect gauge(tab, "station")
+    == ["Settled", "collect 3", "Go 1st −9", "Go 2nd −9", "As it stands −12"]
   expect sentence(tab) == "End the day now and you win by 1."
 }
 
@@ -114,24 +104,24 @@ fn number(figure: Str) -> Int {
   figure.replace("−", "-").to_int() else panic("that isn't a figure")
 }
 
-fn gauges(tab: BrowserTab) -> List<Text> {
-  // This takes the pointer off any move, whose preview would show in its gauge.
+// The pointer is taken off any move first, since its preview would show in its gauge.
+fn gauges_at_rest(tab: BrowserTab) -> List<List<Text>> {
   tab.hover("Undo")
   Counter.all.map(counter => gauge(tab, counter.name))
 }
 
 // Takes the coach's turn, and checks that neither it nor the answer changes another line's gauge.
 fn follow_the_coach(tab: BrowserTab) {
-  before = gauges(tab)
+  before = gauges_at_rest(tab)
   tab.press("m")
   if tab.count(css(".suggested")) == 1 { tab.click(css(".suggested")) } else { tab.press("w") }
-  between = gauges(tab)
+  between = gauges_at_rest(tab)
   check_other_gauges(tab, before, between)
   wait(2s)
-  check_other_gauges(tab, between, gauges(tab))
+  check_other_gauges(tab, between, gauges_at_rest(tab))
 }
 
-fn check_other_gauges(tab: BrowserTab, before: [Text], after: [Text]) {
+fn check_other_gauges(tab: BrowserTab, before: [List<Text>], after: [List<Text>]) {
   news = tab.texts(css(".news"))[0]
   if news.contains("waited too") { return }
   for at, counter in Counter.all {

@@ -1,19 +1,12 @@
 import random
-import test_tabs { BrowserTab, css, open_tab, role, wait }
-import ./page_helpers { listed, move_buttons, start_day, tab_to, take_turns }
+import test_tabs { BrowserTab, css, role, wait }
+import ./page_helpers {
+  listed, move_buttons, open_window, start_day, tab_to, take_turns, turn_sorting_on,
+}
 
 with test_tabs
 
-const switch = "Most urgent first"
 const focus_in_line = ".line:focus, .line :focus"
-
-fn sorted_day(day: Int, width: Int, height: Int) -> BrowserTab {
-  tab = open_tab("/")
-  tab.resize(width, height)
-  start_day(tab, day)
-  tab.press_in(switch, "space")
-  tab
-}
 
 fn key_turns(tab: BrowserTab, labels: [Str]) {
   for label in labels {
@@ -37,7 +30,9 @@ fn expect_focus_in_view(tab: BrowserTab, window_height: Int) {
 test "a line that closes, and goes to the bottom with the focus, stays in view" {
   set_time_limit(120s)
   (width, height) = each((390, 800), (700, 600), (640, 360))
-  tab = sorted_day(17, width, height)
+  tab = open_window(width, height)
+  start_day(tab, 17)
+  turn_sorting_on(tab, by: :keyboard)
   key_turns(tab, ["Advance to serve Gia and Hal", "Advance to serve Tess, Uma and Vic"])
   expect listed(tab) == "Pharmacy, Bakery, Station, Post office, Box office"
   expect tab.is_focused(css(".line.box_office"))
@@ -46,7 +41,9 @@ test "a line that closes, and goes to the bottom with the focus, stays in view" 
 
 test "the focused button stays in view when Undo sorts the lines" {
   set_time_limit(120s)
-  tab = sorted_day(11, 390, 800)
+  tab = open_window(390, 800)
+  start_day(tab, 11)
+  turn_sorting_on(tab, by: :keyboard)
   key_turns(tab, [
     "Leave a bag by Otto",
     "Leave a bag by Eli",
@@ -65,7 +62,9 @@ test "whenever keys change the order, whatever has the focus in a line is in vie
   set_time_limit(240s)
   (width, height) = each((390, 800), (320, 450), (700, 450), (900, 600), (1280, 400), (320, 180))
   var generator = random.new(width + height)
-  tab = sorted_day(generator.below(100) + 1, width, height)
+  tab = open_window(width, height)
+  start_day(tab, generator.below(100) + 1)
+  turn_sorting_on(tab, by: :keyboard)
   var times_sorted = 0
   for _ in 0..16 {
     order = listed(tab)
@@ -88,7 +87,9 @@ test "whenever keys change the order, whatever has the focus in a line is in vie
 
 test "after a tap or a click the page stays put, though the turn before was by keyboard" {
   set_time_limit(120s)
-  tab = sorted_day(17, 390, 800)
+  tab = open_window(390, 800)
+  start_day(tab, 17)
+  turn_sorting_on(tab, by: :keyboard)
   key_turns(tab, ["Advance to serve Gia and Hal"])
   button = role(:button, "Advance to serve Tess, Uma and Vic")
   tab.focus(button)
@@ -104,10 +105,9 @@ test "after a tap or a click the page stays put, though the turn before was by k
 
 test "after clicks, one of the game's keys brings the focus into view, and an arrow key doesn't" {
   set_time_limit(120s)
-  tab = open_tab("/")
-  tab.resize(390, 800)
+  tab = open_window(390, 800)
   start_day(tab, 17)
-  tab.click(switch)
+  turn_sorting_on(tab)
   take_turns(tab, ["Advance to serve Gia and Hal"])
   tab.click(role(:button, "Advance to serve Tess, Uma and Vic"))
   key = each("left", "m")
@@ -125,7 +125,9 @@ test "after clicks, one of the game's keys brings the focus into view, and an ar
 test "a verdict comes into view when a key calls a drill from the last line" {
   set_time_limit(120s)
   (width, height) = each((390, 800), (700, 450), (320, 180))
-  tab = sorted_day(1, width, height)
+  tab = open_window(width, height)
+  start_day(tab, 1)
+  turn_sorting_on(tab, by: :keyboard)
   tab.click("Drills")
   tab.press_in("Advance to serve Abe", each("enter", "space", "w"))
   wait(1s)

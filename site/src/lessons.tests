@@ -7,7 +7,7 @@ fn Lesson.opening_turns(self) -> List<Turn> {
   if @rivals_opening() is some(turn) { [turn] } else { [] }
 }
 
-fn readings(position: Position) -> Text {
+fn urgencies(position: Position) -> Text {
   position.parts.map(part => coins(part.heat.urgency())).join(" ")
 }
 
@@ -25,10 +25,10 @@ test "a lesson can be won, but only by starting in the line that it teaches" {
 
 test "the gauges read what the lessons say they do" {
   starts = Lesson.all.map(lesson => replay(lesson.start(), lesson.opening_turns()).now)
-  expect starts.map(readings) == ["7 2 4", "8 5", "3 5", "6 4 3", "4 6"]
+  expect starts.map(urgencies) == ["7 2 4", "8 5", "3 5", "6 4 3", "4 6"]
   expect starts[3].parts.map(part => part.moving_first(:you) - part.moving_second(:you))
     == [6, 8, 6]
-  expect starts[4].after(:act(0, :swap(2))).map(readings) == "10 6"
+  expect starts[4].after(:act(0, :swap(2))).map(urgencies) == "10 6"
 }
 
 // Names go by counter, so two lines at one counter would put a name on two receipts.

@@ -1,5 +1,19 @@
 // Helpers for the tests that drive the page.
-import test_tabs { BrowserTab, css, open_blank_tab, role, wait }
+import test_tabs { BrowserTab, css, open_blank_tab, open_tab, role, wait }
+
+pub const order_switch = "Most urgent first"
+
+// Each width but the first is the narrowest that has its layout.
+pub const layout_widths: List<Int> = [320, 481, 833, 1185]
+
+// Each line's class, in the usual order.
+pub const shops: List<Text> = ["bakery", "post_office", "pharmacy", "box_office", "station"]
+
+pub fn open_window(width: Int, height: Int) -> BrowserTab {
+  tab = open_tab("/")
+  tab.resize(width, height)
+  tab
+}
 
 pub fn open_phone(width: Int, height: Int) -> BrowserTab {
   tab = open_blank_tab()
@@ -16,6 +30,16 @@ pub fn start_day(tab: BrowserTab, day: Int, rival: Str = "Juno answers every thr
   tab.click("Start")
 }
 
+pub type Means = mouse | finger | keyboard
+
+pub fn turn_sorting_on(tab: BrowserTab, by: Means = :mouse) {
+  match by {
+    :mouse => tab.click(order_switch)
+    :finger => tab.tap(order_switch)
+    :keyboard => tab.press_in(order_switch, "space")
+  }
+}
+
 // Presses each button, and lets the rival answer.
 pub fn take_turns(tab: BrowserTab, labels: [Str]) {
   for label in labels {
@@ -24,19 +48,23 @@ pub fn take_turns(tab: BrowserTab, labels: [Str]) {
   }
 }
 
-// A target for each move's button, from the top line down.
-pub fn move_buttons(tab: BrowserTab) -> List<Text> {
+// A target for each move's button in one line. It fits that line however the lines are sorted.
+pub fn move_buttons_at(tab: BrowserTab, shop: Str) -> List<Text> {
   var buttons = List<Text>()
-  for row in 1..=tab.count(css(".line")) {
-    for column in 1..=7 {
-      cell = ".line:nth-child({row} of .line) .moves > :nth-child({column})"
-      for place in 1..=tab.count(css("{cell} > .move")) {
-        buttons.push(css("{cell} > :nth-child({place})"))
-      }
+  for column in 1..=7 {
+    cell = ".{shop} .moves > :nth-child({column})"
+    for place in 1..=tab.count(css("{cell} > .move")) {
+      buttons.push(css("{cell} > :nth-child({place})"))
     }
   }
 
   buttons
+}
+
+// The same for every line, from the top one down.
+pub fn move_buttons(tab: BrowserTab) -> List<Text> {
+  tab.texts(css(".line h2"))
+    .flat_map(title => move_buttons_at(tab, title.lower_ascii().replace(" ", "_")))
 }
 
 // Goes to a move by the Tab key alone, backward if it's in a line that the focus has passed.
@@ -69,6 +97,28 @@ pub fn sentence(tab: BrowserTab) -> Text { tab.texts(css(".closing")).join("") }
 
 // The lines' names, from the top down.
 pub fn listed(tab: BrowserTab) -> Text { tab.texts(css(".line h2")).join(", ") }
+
+// What each gauge reads, such as "≈ 7" or "Settled", from the top down.
+pub fn readings(tab: BrowserTab) -> List<Text> { tab.texts(css(".urgency")) }
+
+// The words under each reading, such as "no hurry".
+pub fn notes(tab: BrowserTab) -> List<Text> { tab.texts(css(".urgency + small")) }
+
+// One figure, such as "Go 1st", from each gauge that has it.
+pub fn figures(tab: BrowserTab, name: Str) -> List<Text> {
+  tab.texts(css(".results > div"))
+    .filter_map(row => row.strip_prefix("{name} ").map(it => Text(it)))
+}
+
+// One line's reading, then its note, and then each of its figures with its name.
+pub fn gauge(tab: BrowserTab, shop: Str) -> List<Text> {
+  tab.texts(css(".{shop} :is(.urgency, .urgency + small, .results > div)"))
+}
+
+// One line's reading, and how many people are lit up in it.
+pub fn preview_in(tab: BrowserTab, shop: Str) -> (Text, Int) {
+  (gauge(tab, shop)[0], tab.count(css(".{shop} .spotlight")))
+}
 
 pub fn open_drill(tab: BrowserTab, day: Int) {
   if tab.count(css(".drills")) == 0 { tab.click("Drills") }

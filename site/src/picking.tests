@@ -1,5 +1,7 @@
 import test_tabs { BrowserTab, css, open_tab, wait }
-import ./page_helpers { open_drill, listed, open_phone, start_day, take_turns }
+import ./page_helpers {
+  listed, open_drill, open_phone, readings, start_day, take_turns, turn_sorting_on,
+}
 
 with test_tabs
 
@@ -31,7 +33,7 @@ test "when no line is urgent or advised, the close-up is on the bakery, wherever
   set_time_limit(120s)
   tab = open_tab("/")
   start_day(tab, 27)
-  tab.click("Most urgent first")
+  turn_sorting_on(tab)
   for label in [
     "Advance to serve Abe", "Advance to serve Tess", "Swap Raj with Otto", "Swap Pia with Max",
     "Swap Eve with Finn", "Swap Kit with Ida", "Advance to serve Kit and Jo", "Swap Eli with Dot",
@@ -42,7 +44,7 @@ test "when no line is urgent or advised, the close-up is on the bakery, wherever
 
   expect tab.texts(css(".advice h3")) == ["End the day"]
   expect listed(tab) == "Post office, Box office, Station, Bakery, Pharmacy"
-  expect tab.texts(css(".urgency"))[3..] == ["Closed", "Closed"] and subject(tab) == "Bakery"
+  expect readings(tab)[3..] == ["Closed", "Closed"] and subject(tab) == "Bakery"
 }
 
 // The Start button is over a line, which the pointer rests on once the dialog has gone.
@@ -74,7 +76,7 @@ fn swipe_from(tab: BrowserTab, target: Str) {
 test "swiping down a phone leaves the close-up on the advised line, and a tap picks another" {
   set_time_limit(120s)
   tab = open_phone(390, 700)
-  if each(false, true) { tab.tap("Most urgent first") }
+  if each(false, true) { turn_sorting_on(tab, by: :finger) }
   for shop in ["bakery", "station"] {
     swipe_from(tab, css(".{shop} .sign"))
     expect subject(tab) == "Post office"

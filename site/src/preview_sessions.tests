@@ -2,12 +2,12 @@
 // button that you're on, as the rules work it out in the saved game, or none if you're on none.
 import json { Json }
 import random
-import test_tabs { BrowserTab, css, open_tab, wait }
+import test_tabs { BrowserTab, css, wait }
 import ./days { deal }
 import ./game { Game, Turn }
 import ./history { replay }
 import ./line { Line, Move, move_count, move_numbered }
-import ./page_helpers { move_buttons, start_day }
+import ./page_helpers { move_buttons, open_window, preview_in, start_day, turn_sorting_on }
 import ./solved { solve }
 import ./words { coins, move_label }
 
@@ -55,8 +55,7 @@ fn expect_previews(tab: BrowserTab, states: [Text]) -> Int {
   game = saved_game(tab)
   var previewed = 0
   for line in game.lines {
-    shop = line.counter.name
-    shown = (tab.texts(css(".{shop} .urgency"))[0], tab.count(css(".{shop} .spotlight")))
+    shown = preview_in(tab, line.counter.name)
     moves = if game.mover is :you { moves_matching(tab, line, states) } else { List<Move>() }
     if moves.is_empty() {
       expect shown == right_preview(line, none)
@@ -73,10 +72,9 @@ test "whatever you do, just the buttons that you're on are previewed, in the lin
   set_time_limit(240s)
   (day, has_mouse, is_sorted) = each((1, true, false), (27, true, true), (11, false, true))
   var generator = random.new(day)
-  tab = open_tab("/")
-  tab.resize(1280, 1000)
+  tab = open_window(1280, 1000)
   start_day(tab, day)
-  if is_sorted { tab.click("Most urgent first") }
+  if is_sorted { turn_sorting_on(tab) }
   tab.hover(css("h1"))
   var is_focused_by_key = false, previews = 0
   for _ in 0..80 {

@@ -1,14 +1,9 @@
 import test_tabs { BrowserTab, css, open_tab, role, wait }
-import ./page_helpers { open_phone }
+import ./page_helpers { open_phone, preview_in, turn_sorting_on }
 
 with test_tabs
 
 const abe = "Advance to serve Abe"
-
-// A line's gauge, and how many people are lit up in it.
-fn preview_in(tab: BrowserTab, shop: Str) -> (Text, Int) {
-  (tab.texts(css(".{shop} .urgency"))[0], tab.count(css(".{shop} .spotlight")))
-}
 
 test "the button that you stay on previews its next move, after the reply and after Undo" {
   tab = open_tab("/")
@@ -54,7 +49,7 @@ test "a button that was only tapped, or clicked and then left, previews nothing"
 
 test "a clicked button isn't previewed once its line has been sorted away from the mouse" {
   tab = open_tab("/")
-  tab.click("Most urgent first")
+  turn_sorting_on(tab)
   top = tab.bounding_box(css(".station")).y
   tab.click(abe)
   wait(2s)

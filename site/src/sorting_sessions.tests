@@ -2,7 +2,9 @@
 // what the order should be, and all else has to be the same in both.
 import random
 import test_tabs { BrowserTab, css, open_tab, wait }
-import ./page_helpers { listed, open_drill, start_day }
+import ./page_helpers {
+  listed, move_buttons, open_drill, order_switch, shops, start_day, turn_sorting_on,
+}
 
 with test_tabs
 
@@ -18,9 +20,6 @@ type Deed =
   | play_out
   | back
   | reload
-
-const switch = "Most urgent first"
-const shops: List<Text> = ["bakery", "post_office", "pharmacy", "box_office", "station"]
 
 fn shops_in(tab: BrowserTab) -> List<Text> { shops.filter(shop => tab.count(css(".{shop}")) > 0) }
 
@@ -47,23 +46,12 @@ fn by_readings(tab: BrowserTab) -> Text {
 
 fn is_thinking(tab: BrowserTab) -> Bool { tab.has_text(css(".news"), "is thinking") }
 
-fn moves_in(tab: BrowserTab) -> List<Text> {
-  var moves = List<Text>()
-  for shop in shops {
-    for column in 1..=7 {
-      moves.push(css(".{shop} .moves > :nth-child({column}) > :first-child"))
-    }
-  }
-
-  moves.filter(move => tab.count(move) == 1 and tab.is_enabled(move))
-}
-
 // Returns whether a game was opened.
 fn act(tabs: [BrowserTab], deed: Deed) -> Bool {
   shown = tabs[0]
   match deed {
     :play(choice) => {
-      moves = moves_in(shown)
+      moves = move_buttons(shown).filter(move => shown.is_enabled(move))
       if not moves.is_empty() { press(tabs, moves[choice % moves.size]) }
     }
     :pause => wait(2s)
@@ -139,13 +127,13 @@ test "whatever you do, the switch sets the order when it should, and changes not
   set_time_limit(240s)
   var generator = random.new(each(1..=3))
   (tab, plain) = (open_tab("/"), open_tab("/", browser: "other"))
-  tab.click(switch)
+  turn_sorting_on(tab)
   var is_on = true, order = by_readings(plain), times_held = 0
   for deed in draw_deeds(edit generator) {
     has_opened = act([plain, tab], deed)
     is_flipped = generator.below(if is_on { 8 } else { 2 }) == 0
     if is_flipped {
-      tab.click(switch)
+      tab.click(order_switch)
       is_on = not is_on
     }
 

@@ -1,5 +1,5 @@
 import test_tabs { css, open_tab, wait }
-import ../page_helpers { start_day, take_turns }
+import ../page_helpers { readings, start_day, take_turns }
 
 with test_tabs
 
@@ -48,7 +48,7 @@ test "a threat that's level with the highest gauge isn't called one to ignore" {
   start_day(tab, 70, rival: "Gus grabs the biggest tip")
   tab.click("Swap Ida with Gia")
   wait(2s)
-  expect tab.texts(css(".urgency")) == ["≈ 2", "≈ 3", "≈ 4", "≈ 4", "≈ 4"]
+  expect readings(tab) == ["≈ 2", "≈ 3", "≈ 4", "≈ 4", "≈ 4"]
   expect tab.texts(css(".advice h3")) == ["Play at the pharmacy"]
   expect tab.has_text(
     css(".advice"),

@@ -1,5 +1,7 @@
 import test_tabs { BrowserTab, css, open_tab, wait }
-import ../page_helpers { open_drill, record_on, take_turns, verdict_on }
+import ../page_helpers {
+  layout_widths, open_drill, open_window, readings, record_on, take_turns, verdict_on,
+}
 
 with test_tabs
 
@@ -25,10 +27,6 @@ fn call(tab: BrowserTab, label: Str, ruling: Str, worths: (Int, Int), cost: Int?
   }
 }
 
-fn gauges(tab: BrowserTab) -> Text {
-  "{tab.texts(css(".urgency")).join(", ").replace("≈ ", "")}. {verdict_on(tab)[4]}"
-}
-
 test "the record counts each drill's first call, through misses, a reload and two tabs" {
   set_time_limit(120s)
   tab = open_tab("/")
@@ -50,10 +48,12 @@ test "the record counts each drill's first call, through misses, a reload and tw
 
   open_drill(tab, 8)
   call(tab, "Advance to serve Max", "Wrong", (4, 8), cost: 4)
-  expect gauges(tab) == "4.9, 2, 2, 4, Settled. The gauges would ignore"
+  expect readings(tab) == ["≈ 4.9", "≈ 2", "≈ 2", "≈ 4", "Settled"]
+  expect verdict_on(tab)[4] == "The gauges would ignore"
   open_drill(tab, 34)
   call(tab, "Swap Cy with Bea", "Wrong", (5, 7))
-  expect gauges(tab) == "2.8, Settled, Settled, 4, 4.5. The gauges would answer"
+  expect readings(tab) == ["≈ 2.8", "Settled", "Settled", "≈ 4", "≈ 4.5"]
+  expect verdict_on(tab)[4] == "The gauges would answer"
   expect_record(tab, "2 of 2", "0 of 2", 2)
 
   tab.reload()
@@ -175,14 +175,13 @@ test "playing on from a bad number raises no other alarm" {
   expect not tab.screen().contains("You had typed") and tab.count(css(".refusal")) == 0
 }
 
-// Each width but the first is the narrowest that has its layout.
 test "every stage of a drill fits every layout, even with the longest number" {
   set_time_limit(120s)
   tab = open_tab("/")
   open_drill(tab, Int.max_value() - 1)
   for label in ["Open", "Wait", "Next drill", "Play it out"] {
     take_turns(tab, [label])
-    for width in [320, 481, 833, 1185] {
+    for width in layout_widths {
       tab.resize(width, 740)
       expect not tab.overflows_horizontally(css("html, .panel, .panel button, .line, .cover"))
     }
@@ -190,8 +189,7 @@ test "every stage of a drill fits every layout, even with the longest number" {
 }
 
 test "on a phone, a call in the last line brings the verdict and Next drill into view" {
-  tab = open_tab("/")
-  tab.resize(320, 740)
+  tab = open_window(320, 740)
   take_turns(tab, ["Drills", "Advance to serve Abe"])
   bar = tab.bounding_box(css(".scoreboard"))
   for box in tab.bounding_boxes(css(".ruling, .drills .primary")) {

@@ -1,6 +1,7 @@
 import test_tabs { BrowserTab, css, open_tab, wait }
 import ../page_helpers {
-  follow_the_solver, listed, open_drill, record_on, sentence, take_turns, verdict_on,
+  follow_the_solver, listed, move_buttons_at, open_drill, order_switch, readings, record_on,
+  sentence, shops, take_turns, verdict_on,
 }
 
 with test_tabs
@@ -14,7 +15,7 @@ fn expect_covered(tab: BrowserTab) {
   expect listed(tab) == "Bakery, Post office, Pharmacy, Box office, Station"
 
   // The switch's label is the same in every drill.
-  screen = tab.screen().replace("Most urgent first", "").lower_ascii()
+  screen = tab.screen().replace(order_switch, "").lower_ascii()
   for word in [
     "urgen", "go 1st", "go 2nd", "as it stands", "final", "settled", "hurry", "collect", "worth",
     "≈", "→", "estimate", "solve",
@@ -26,18 +27,16 @@ fn expect_covered(tab: BrowserTab) {
 test "nothing gives a drill away, even with sorting on, and Advice on in days and lessons" {
   set_time_limit(120s)
   tab = open_tab("/")
-  take_turns(tab, ["Most urgent first", "Lessons", "Advice", "Solve it exactly", "Show the move"])
+  take_turns(tab, [order_switch, "Lessons", "Advice", "Solve it exactly", "Show the move"])
   expect tab.count(css(telltales)) > 5
   open_drill(tab, each(1, 4, 34))
   for key in ["s", "m", "u"] { tab.press(key) }
   expect_covered(tab)
-  for line in ["bakery", "post_office", "pharmacy", "box_office", "station"] {
-    for column in 1..=7 {
-      move = css(".{line} .moves > :nth-child({column}) > :first-child")
-      if tab.count(move) == 0 { continue }
+  for shop in shops {
+    for move in move_buttons_at(tab, shop) {
       tab.hover(move)
       wait(1s)
-      expect tab.count(css(".{line} .spotlight")) > 0
+      expect tab.count(css(".{shop} .spotlight")) > 0
       expect_covered(tab)
     }
   }
@@ -71,7 +70,7 @@ test "a call uncovers the drill's own position, points out your turn, and gets n
     "Estimate",
     "Moving first at the station is worth about 9. The best move elsewhere is worth about 3.5.",
   ]
-  expect tab.texts(css(".urgency")) == ["≈ 2", "Settled", "≈ 3.5", "≈ 3", "≈ 9"]
+  expect readings(tab) == ["≈ 2", "Settled", "≈ 3.5", "≈ 3", "≈ 9"]
   expect tab.texts(css(".scene, .scores")) == board
   expect tab.texts(css(".station .flag")) == ["Stella moved here", "You played here"]
   expect tab.name_of(css(".taken")) == "Advance to serve Abe"

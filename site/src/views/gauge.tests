@@ -1,5 +1,5 @@
 import test_tabs { css, open_tab }
-import ../page_helpers { start_day, take_turns }
+import ../page_helpers { gauge, layout_widths, notes, preview_in, readings, start_day, take_turns }
 
 with test_tabs
 
@@ -8,16 +8,16 @@ test "each line quotes its own results and urgency" {
   tab = open_tab("/")
   expect tab.texts(css(".results dd"))
     == ["−2", "−6", "−2", "−1", "−3", "−3", "0", "−5", "−3", "+3", "−3", "+3", "+18", "+10", "+12"]
-  expect tab.texts(css(".urgency")) == ["≈ 2", "≈ 7", "≈ 3.5", "≈ 5", "≈ 4.5"]
+  expect readings(tab) == ["≈ 2", "≈ 7", "≈ 3.5", "≈ 5", "≈ 4.5"]
   expect tab.attribute(css(".pharmacy .needle"), "style") == "rotate: 63deg;"
 }
 
 test "a gauge previews a move, and then follows it" {
   tab = open_tab("/")
   tab.hover("Swap Raj with Otto")
-  expect tab.texts(css(".pharmacy .urgency")) == ["3.5 → 7.3"]
+  expect gauge(tab, "pharmacy")[0] == "3.5 → 7.3"
   tab.click("Swap Raj with Otto")
-  expect tab.texts(css(".urgency")) == ["≈ 2", "≈ 7", "≈ 7.3", "≈ 5", "≈ 4.5"]
+  expect readings(tab) == ["≈ 2", "≈ 7", "≈ 7.3", "≈ 5", "≈ 4.5"]
   expect tab.texts(css(".pharmacy .results dd")) == ["+12", "0", "+1"]
 }
 
@@ -26,8 +26,7 @@ test "a move that leaves a settled line settled previews as Settled" {
   start_day(tab, 2, rival: "Stella follows the gauges")
   take_turns(tab, ["Swap Bea with Abe"])
   tab.hover("Advance to serve Bea")
-  expect tab.count(css(".station .spotlight")) == 1
-  expect tab.texts(css(".station .urgency")) == ["Settled"]
+  expect preview_in(tab, "station") == ("Settled", 1)
 }
 
 test "a settled line says no hurry when it's the rival who has something to collect" {
@@ -43,8 +42,7 @@ test "a line that isn't settled shows its urgency, however low it stands" {
   tab = open_tab("/")
   start_day(tab, 35)
   expect tab.texts(css(".box_office .results dd")) == ["−5", "−9", "−17"]
-  expect tab.texts(css(".box_office .urgency"))[0].starts_with("≈ ")
-  expect tab.texts(css(".box_office .urgency + small")) == ["urgency"]
+  expect readings(tab)[3].starts_with("≈ ") and notes(tab)[3] == "urgency"
 }
 
 test "a gauge that says to collect fits every layout, as does a preview" {
@@ -52,7 +50,7 @@ test "a gauge that says to collect fits every layout, as does a preview" {
   tab = open_tab("/")
   start_day(tab, 2)
   take_turns(tab, ["Leave a bag by Otto"])
-  for width in [320, 481, 833, 1185] {
+  for width in layout_widths {
     tab.resize(width, 740)
     tab.focus("Swap Bea with Abe")
     expect tab.texts(css(".collect")) == ["collect 6"]

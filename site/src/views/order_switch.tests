@@ -1,24 +1,17 @@
 import test_tabs { BrowserTab, css, open_tab, wait }
-import ../page_helpers { listed, open_phone, take_turns }
+import ../page_helpers {
+  listed, open_phone, open_window, order_switch, take_turns, turn_sorting_on,
+}
 
 with test_tabs
-
-const switch = "Most urgent first"
-
-fn sorted_phone() -> BrowserTab {
-  tab = open_phone(320, 740)
-  tab.tap(switch)
-  tab
-}
 
 fn focused_line(tab: BrowserTab) -> Text { tab.texts(css(".line:focus-within h2")).join("") }
 
 test "Tab goes from the switch through the lines, from the top of the screen down" {
   set_time_limit(120s)
-  tab = open_tab("/")
-  tab.resize(each(320, 1280), 740)
-  tab.press_in(switch, "space")
-  expect tab.is_focused(switch)
+  tab = open_window(each(320, 1280), 740)
+  turn_sorting_on(tab, by: :keyboard)
+  expect tab.is_focused(order_switch)
   var met = List<Text>()
   for _ in 0..tab.count(css(".move")) {
     tab.press("tab")
@@ -33,7 +26,8 @@ test "Tab goes from the switch through the lines, from the top of the screen dow
 
 test "a button keeps the focus, and its own line's move, whichever way that line goes" {
   set_time_limit(120s)
-  (tab, other) = (sorted_phone(), open_tab("/"))
+  (tab, other) = (open_phone(320, 740), open_tab("/"))
+  turn_sorting_on(tab, by: :finger)
   (label, news) = each(
     ("Advance to serve Ada", "You advanced to serve Ada at the bakery."),
     ("Leave a bag by Hal", "You left a bag by Hal at the post office."),
@@ -42,7 +36,7 @@ test "a button keeps the focus, and its own line's move, whichever way that line
 
   tab.focus(label)
   for top in ["Bakery", "Post office"] {
-    other.click(switch)
+    other.click(order_switch)
     expect listed(tab).starts_with(top) and tab.is_focused(css("[aria-label='{label}']"))
   }
 
@@ -52,7 +46,8 @@ test "a button keeps the focus, and its own line's move, whichever way that line
 
 test "on a phone, the keyboard's focus stays in view as its line goes to the bottom" {
   set_time_limit(120s)
-  tab = sorted_phone()
+  tab = open_phone(320, 740)
+  turn_sorting_on(tab, by: :finger)
   tab.press_in("Swap Ida with Gia", "enter")
   wait(3s)
   expect listed(tab).ends_with("Post office") and focused_line(tab) == "Post office"
@@ -61,7 +56,8 @@ test "on a phone, the keyboard's focus stays in view as its line goes to the bot
 
 test "after a tap, the next most urgent line comes to where you're looking" {
   set_time_limit(120s)
-  tab = sorted_phone()
+  tab = open_phone(320, 740)
+  turn_sorting_on(tab, by: :finger)
   tab.tap("Swap Ida with Gia")
   wait(500ms)
   top = tab.bounding_box(css(".post_office")).y
@@ -74,7 +70,8 @@ test "after a tap, the next most urgent line comes to where you're looking" {
 
 test "the switch takes one row of a small phone, right above the lines, even with a drill's note" {
   set_time_limit(120s)
-  tab = sorted_phone()
+  tab = open_phone(320, 740)
+  turn_sorting_on(tab, by: :finger)
   for label in ["Wait", "Lessons", "Drills", "Wait"] {
     take_turns(tab, [label])
     (row, first) = (tab.bounding_box(css(".order-switch")), tab.bounding_boxes(css(".line"))[0])
@@ -85,7 +82,8 @@ test "the switch takes one row of a small phone, right above the lines, even wit
 
 test "on a phone, a verdict comes into view though the line that you called in changes places" {
   set_time_limit(120s)
-  tab = sorted_phone()
+  tab = open_phone(320, 740)
+  turn_sorting_on(tab, by: :finger)
   tab.tap("Drills")
   label = each("Advance to serve Abe", "Advance to serve Ida and Jo")
   if each(true, false) { tab.tap(label) } else { tab.press_in(label, "enter") }

@@ -1,5 +1,5 @@
 import test_tabs { BoundingBox, BrowserTab, css, open_tab, role, wait }
-import ../page_helpers { sentence, tab_to, take_turns }
+import ../page_helpers { layout_widths, open_window, sentence, tab_to, take_turns }
 
 with test_tabs
 
@@ -34,11 +34,9 @@ fn layout(tab: BrowserTab) -> List<BoundingBox> {
   tab.bounding_boxes(css(".scoreboard, .scoreboard button"))
 }
 
-// Each width but the first is the narrowest that has its layout.
 test "no button jumps as the sentence comes and goes, even with the longest name" {
   set_time_limit(120s)
-  tab = open_tab("/")
-  tab.resize(each(320, 481, 833, 1185), 2400)
+  tab = open_window(each(layout_widths), 2400)
   tab.click("Lessons")
   start = layout(tab)
   expect sentence(tab) == "If Prudence waits too, Prudence wins by 8."
@@ -55,8 +53,7 @@ test "no button jumps as the sentence comes and goes, even with the longest name
 test "in a low window the scoreboard scrolls away, and leaves room for a move" {
   set_time_limit(120s)
   (width, height) = each((568, 270), (320, 180))
-  tab = open_tab("/")
-  tab.resize(width, height)
+  tab = open_window(width, height)
   tab.hover(css(".station h2"))
   bar = tab.bounding_box(css(".scoreboard"))
   expect bar.y + bar.height <= 0.0
