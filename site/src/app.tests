@@ -1,5 +1,5 @@
-import test_tabs { css, open_tab, wait }
-import ./page_helpers { layout_widths, open_window }
+import test_tabs { BrowserTab, css, open_tab, wait }
+import ./page_helpers { layout_widths, open_window, start_day, take_turns }
 
 with test_tabs
 
@@ -97,8 +97,7 @@ test "each undo takes back just one of your turns, with its mark" {
   var screens = List<List<Text>>()
   for label in ["Advance to serve Ada", "Advance to serve Gia and Hal", "Wait"] {
     screens.push(tab.texts(css(".street, .scoreboard, .coach")))
-    tab.click(label)
-    wait(2s)
+    take_turns(tab, [label])
   }
 
   for screen in reverse screens {
@@ -134,11 +133,7 @@ test "the keys do what the help says, and do nothing while it's open" {
 
 test "holding U takes back one turn, and not the whole game" {
   tab = open_tab("/")
-  for label in ["Advance to serve Ada", "Advance to serve Gia and Hal"] {
-    tab.click(label)
-    wait(2s)
-  }
-
+  take_turns(tab, ["Advance to serve Ada", "Advance to serve Gia and Hal"])
   tab.key_down("u")
   tab.key_repeat("u")
   tab.key_up("u")
@@ -174,9 +169,7 @@ test "the page survives random use" {
 
 test "a long day's number doesn't push New game off a phone" {
   tab = open_window(360, 740)
-  tab.click("New game")
-  tab.type(css("[inputmode]"), "202701081213")
-  tab.click("Start")
+  start_day(tab, 202701081213)
   tab.click("Lessons")
   button = tab.bounding_box("New game")
   expect button.x + button.width <= 360.0
@@ -186,8 +179,7 @@ test "the page fits a phone, even with the longest name" {
   tab = open_window(360, 740)
   expect not tab.overflows_horizontally(css("html"))
   tab.click("Lessons")
-  tab.click("Lesson 2")
-  wait(2s)
+  take_turns(tab, ["Lesson 2"])
   tab.click("Advance to serve Gia and Hal")
   expect not tab.overflows_horizontally(css("html"))
     and not tab.overflows_horizontally(css(".scoreboard"))
@@ -201,18 +193,20 @@ test "on a small phone, each of a counter's rules takes two rows at most" {
   }
 }
 
+fn expect_fits(tab: BrowserTab) {
+  for width in layout_widths {
+    tab.resize(width, 740)
+    expect not tab.overflows_horizontally(css("html, .scoreboard, dialog, .receipts div"))
+  }
+}
+
 test "every screen fits every layout, even on the last day that there is" {
   set_time_limit(120s)
   tab = open_tab("/")
-  tab.click("New game")
-  tab.click("Prudence solves the game")
-  tab.type(css("[inputmode]"), "{Int.max_value()}")
-  for label in ["Start", "How to play", "Got it", "Lessons", "Wait", "Receipts"] {
-    tab.click(label)
-    wait(2s)
-    for width in layout_widths {
-      tab.resize(width, 740)
-      expect not tab.overflows_horizontally(css("html, .scoreboard, dialog, .receipts div"))
-    }
+  start_day(tab, Int.max_value(), rival: "Prudence solves the game")
+  expect_fits(tab)
+  for label in ["How to play", "Got it", "Lessons", "Wait", "Receipts"] {
+    take_turns(tab, [label])
+    expect_fits(tab)
   }
 }

@@ -6,6 +6,7 @@ import ./coach { estimate, reason_for, work_out }
 import ./coaching { explain, forecast }
 import ./days { deal }
 import ./lessons { Lesson }
+import ./page_helpers { start_day }
 import ./position { Position }
 import ./rivals { Rival }
 import ./rule_helpers { legal_turns }
@@ -68,9 +69,7 @@ fn Model.act(edit self, which: Which, deed: Deed) {
     :back => if @seats[at].lesson.take() is not none { tab.click("Back to day {@day_number}") }
     :new_game => {
       @day_number += 1
-      tab.click("New game")
-      tab.type(css("[inputmode]"), "{@day_number}")
-      tab.click("Start")
+      start_day(tab, @day_number)
       @day = new_day(@day_number)
       @seats[at].lesson = none
     }

@@ -121,11 +121,8 @@ test "a damaged save gives a fresh game" {
 test "with the storage full, a new game still starts and can be played" {
   tab = open_tab("/")
   tab.set_storage_full(true)
-  tab.click("New game")
-  tab.type(css("[inputmode]"), "5")
-  tab.click("Start")
-  tab.click("Wait")
-  wait(2s)
+  page_helpers.start_day(tab, 5)
+  take_turns(tab, ["Wait"])
   expect tab.is_visible("Day 5, against Juno, who answers every threat")
     and tab.is_visible("Your turn.")
 }

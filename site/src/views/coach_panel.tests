@@ -46,8 +46,7 @@ test "days have one Advice switch, lessons and drills share another, and a reloa
 test "a threat that's level with the highest gauge isn't called one to ignore" {
   tab = open_tab("/")
   start_day(tab, 70, rival: "Gus grabs the biggest tip")
-  tab.click("Swap Ida with Gia")
-  wait(2s)
+  take_turns(tab, ["Swap Ida with Gia"])
   expect readings(tab) == ["≈ 2", "≈ 3", "≈ 4", "≈ 4", "≈ 4"]
   expect tab.texts(css(".advice h3")) == ["Play at the pharmacy"]
   expect tab.has_text(
@@ -60,8 +59,7 @@ test "a threat that's level with the highest gauge isn't called one to ignore" {
 test "an estimate doesn't promise more than going first in every line would give" {
   tab = open_tab("/")
   start_day(tab, 903)
-  tab.click("Swap Dev with Cleo")
-  wait(2s)
+  take_turns(tab, ["Swap Dev with Cleo"])
   expect tab.texts(css(".results > :first-child dd")) == ["−3", "+3", "+1", "−1", "−2"]
   expect tab.texts(css(".advice .certainty")) == ["Estimate"]
   expect tab.has_text(css(".advice"), "You should finish about 2 behind.")

@@ -131,7 +131,6 @@ test "a retry goes back to the drill's position, where the coach still sees the 
   tab.click("Advance to serve Abe")
   expect record_on(tab)
     == ["Threats to answer: 0 of 1 right", "Threats to ignore: 0 of 0 right", "Missed (1)"]
-  tab.click("Missed (1)")
-  wait(2s)
+  take_turns(tab, ["Missed (1)"])
   expect_covered(tab)
 }

@@ -48,11 +48,8 @@ test "every tooltip is on a button, or else the help says the same" {
 
 test "waiting can get you less than Go 2nd, and the help warns of it" {
   tab = open_tab("/")
-  tab.click("New game")
-  tab.type(css("[inputmode]"), "2")
-  tab.click("Start")
-  tab.click("Leave a bag by Otto")
-  wait(2s)
+  start_day(tab, 2)
+  take_turns(tab, ["Leave a bag by Otto"])
   tab.click("Wait")
   result = css(".pharmacy .results > div")
   expect tab.texts(result) == ["Go 1st −6", "Go 2nd −6", "As it stands −12"]

@@ -8,12 +8,10 @@ test "the coach says to answer a large threat, and to ignore a small one" {
   tab.click("Lessons")
   expect tab.count(css(".advice h3")) == 0
   tab.click("Advice")
-  tab.click("Lesson 2")
-  wait(2s)
+  take_turns(tab, ["Lesson 2"])
   expect tab.texts(css(".advice h3")) == ["Answer at the bakery"]
   expect tab.has_text(css(".advice"), "worth about 8. The best move elsewhere is worth about 5.")
-  tab.click("Lesson 3")
-  wait(2s)
+  take_turns(tab, ["Lesson 3"])
   expect tab.texts(css(".advice h3")) == ["Ignore the threat"]
   expect tab.has_text(
     css(".advice"),
@@ -35,8 +33,7 @@ test "solving corrects an estimate that was wrong" {
 test "a lesson is passed by winning it, and not by finishing it" {
   tab = open_tab("/")
   tab.click("Lessons")
-  tab.click("Lesson 2")
-  wait(2s)
+  take_turns(tab, ["Lesson 2"])
   tab.click("Swap Ida with Gia")
   expect tab.texts(css(".mark p"))
     == ["It cost you 6. You could have advanced to serve Ada at the bakery."]
@@ -48,12 +45,7 @@ test "a lesson is passed by winning it, and not by finishing it" {
   expect tab.attribute(css("polyline.exact"), "points") == "30,22 111,22 192,118 274,118"
   expect tab.attribute(css("polyline.estimated"), "points") == "30,22 111,22 192,118 274,118"
   expect tab.count(css(".passed")) == 0
-  tab.click("Try again")
-  wait(2s)
-  tab.click("Advance to serve Ada")
-  wait(2s)
-  tab.click("Wait")
-  wait(2s)
+  take_turns(tab, ["Try again", "Advance to serve Ada", "Wait"])
   expect tab.texts(css(".review h2")) == ["You win by 3"] and tab.count(css(".passed")) == 1
   tab.click("Receipts")
   expect tab.texts(css("tbody td")).join(" ")

@@ -1,5 +1,5 @@
-import test_tabs { css, open_tab, wait }
-import ../page_helpers { follow_the_solver }
+import test_tabs { css, open_tab }
+import ../page_helpers { follow_the_solver, start_day, take_turns }
 
 with test_tabs
 
@@ -10,9 +10,7 @@ fn total(numbers: [Text]) -> Int {
 test "following the solver wins by what it forecast, and every client pays once" {
   set_time_limit(120s)
   tab = open_tab("/")
-  tab.click("New game")
-  tab.click("Prudence solves the game")
-  tab.click("Start")
+  start_day(tab, 1, rival: "Prudence solves the game")
   clients = tab.texts(css(".person:not(.stranger) .name"))
   follow_the_solver(tab)
   expect tab.texts(css(".review h2")) == ["You win by 8"]
@@ -30,8 +28,7 @@ test "following the solver wins by what it forecast, and every client pays once"
 test "the review lists a costly turn, and lets you retry it" {
   set_time_limit(120s)
   tab = open_tab("/")
-  tab.click("Leave a bag by Eve")
-  wait(2s)
+  take_turns(tab, ["Leave a bag by Eve"])
   follow_the_solver(tab)
   expect tab.count(css(".slip")) == 1
     and tab.has_text(css(".slip"), "You left a bag by Eve at the bakery.")
@@ -42,11 +39,9 @@ test "the review lists a costly turn, and lets you retry it" {
 test "retrying a later turn brings back the game before it, and a reload keeps that" {
   set_time_limit(120s)
   tab = open_tab("/")
-  tab.click("Advance to serve Ada")
-  wait(2s)
+  take_turns(tab, ["Advance to serve Ada"])
   before = tab.texts(css(".street, .scoreboard, .coach"))
-  tab.click("Leave a bag by Otto")
-  wait(2s)
+  take_turns(tab, ["Leave a bag by Otto"])
   follow_the_solver(tab)
   tab.click("Retry turn 3")
   expect tab.texts(css(".street, .scoreboard, .coach")) == before
