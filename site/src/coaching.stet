@@ -73,12 +73,13 @@ pub fn forecast(advice: Advice) -> Text {
   }
 }
 
-pub fn verdict(step: Step, mark: Mark) -> Text {
+// What a turn cost, by its mark.
+pub fn describe_mark(step: Step, mark: Mark) -> Text {
   if mark.cost() == 0 { return "Nothing was better." }
   "It cost you {mark.cost()}. You could have {turn_taken(step.before.game, mark.best_turn)}."
 }
 
-pub fn ruling(drill: Drill, turn: Turn) -> Text {
+pub fn drill_verdict(drill: Drill, turn: Turn) -> Text {
   claim result == "Right call" or result == "Wrong call"
   claim (result == "Right call") == (turn.is_in(drill.threat) == (drill.answering > drill.ignoring))
 

@@ -3,7 +3,7 @@ import ./game { Turn }
 import ./heat { ticks_per_coin }
 import ./line { Move, move_count }
 import ./perfect_play { first_lead }
-import ./position { Position, most_urgent_first }
+import ./position { Position, urgency_order }
 import ./solved { Choice, lists_the_moves }
 
 // The greatest urgency among all the lines but one, in ticks.
@@ -29,7 +29,7 @@ pub fn estimated_lead(position: Position) -> Int {
     <= position.game.lines.sum(line => first_lead([line], position.game.mover)) * ticks_per_coin
 
   side = position.game.mover
-  urgencies = most_urgent_first(position.parts).map(at => position.parts[at].heat.urgency())
+  urgencies = urgency_order(position.parts).map(at => position.parts[at].heat.urgency())
   (second, third) = (urgencies.get(1) else 0, urgencies.get(2) else 0)
   guess = position.parts.sum(part => part.heat.lead(side, side, second)) + third / 2
 
@@ -45,7 +45,7 @@ pub fn ranked_turns(position: Position) -> List<Turn> {
   if position.game.is_over() { return [] }
   side = position.game.mover
   var useful = List<Turn>(), idle = List<Turn>()
-  order = most_urgent_first(position.parts)
+  order = urgency_order(position.parts)
   for done, at in order {
     invariant every turn: Turn {
       (useful.has(turn) or idle.has(turn))

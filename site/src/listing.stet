@@ -8,7 +8,9 @@ pub fn usual_order(count: Size) -> List<Size> {
   List.filled_by(count, at => at)
 }
 
-pub fn gauge_order(parts: [Frozen<Solved>]) -> List<Size> {
+// The order of the "Most urgent first" switch. It differs from the coach's `urgency_order` in the
+// settled lines: those to collect come first among them, and closed lines last.
+pub fn switch_order(parts: [Frozen<Solved>]) -> List<Size> {
   // No line is lost, and none is listed twice.
   claim result.size == parts.size and every at in result { at < parts.size }
   claim every at in 0..parts.size { result.has(at) }

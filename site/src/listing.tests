@@ -6,7 +6,7 @@ import ./solved { solve }
 
 fn bakery(text: Str) -> Frozen<Solved> { solve(line_of(:bakery, text)) }
 
-fn order_of(texts: [Str]) -> List<Size> { gauge_order(texts.map(bakery)) }
+fn order_of(texts: [Str]) -> List<Size> { switch_order(texts.map(bakery)) }
 
 test "the most urgent line is first, and a tie keeps the usual order" {
   expect order_of(["4R 2Y!", "9R 2Y!", "6R 4Y!", "12R 5Y!", "5R 2Y!"]) == [1, 3, 4, 0, 2]
@@ -19,7 +19,7 @@ test "below the least urgency come lines to collect, other settled lines and clo
   expect [little, much, idle].map(part => note_for(part)) == [:collect(1), :collect(13), :no_hurry]
 
   // The amount to collect doesn't count.
-  expect gauge_order([closed, idle, little, closed, much, idle, bakery("3R 2Y!")])
+  expect switch_order([closed, idle, little, closed, much, idle, bakery("3R 2Y!")])
     == [6, 2, 4, 1, 5, 0, 3]
 }
 

@@ -3,7 +3,7 @@
 import browser
 import ./devices { device_of }
 import ./hints
-import ./position { most_urgent_first }
+import ./position { urgency_order }
 import ./session
 
 // A pick only counts in the game that it was made in, which is told by `session.games_opened`.
@@ -22,7 +22,7 @@ fn advised_line() -> Size? {
   if hints.advice?.turn() is some(:act(at, _)) { return at }
 
   // No line is advised while the rival thinks, but the most urgent is the likeliest to be next.
-  most_urgent_first(session.history.now.parts).first()
+  urgency_order(session.history.now.parts).first()
 }
 
 // You can't help pointing at lines to call a drill, and there's no close-up to steer until then.

@@ -40,8 +40,9 @@ fn part_after(part: Solved, side: Side, move: Move) -> Frozen<Solved> {
   (found else panic("every legal move is listed")).next
 }
 
-// The indexes of the lines, in order of urgency.
-pub fn most_urgent_first(parts: [Frozen<Solved>]) -> List<Size> {
+// The indexes of the lines, from the most urgent down, which is how the coach goes through them.
+// Settled lines all tie. The page's "Most urgent first" switch ranks those too, by `switch_order`.
+pub fn urgency_order(parts: [Frozen<Solved>]) -> List<Size> {
   claim every at in result { at < parts.size }
   claim every at in 0..parts.size { result.has(at) }
   claim every later in 0..result.size {

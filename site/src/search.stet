@@ -5,7 +5,7 @@ import ./perfect_play {
   best_lead_in, falls_short, first_lead, is_best_turn, lead_after_move, lead_at_closing,
   matches_the_game, move_reaches, moving_never_hurts,
 }
-import ./position { Position, lines_of, most_urgent_first }
+import ./position { Position, lines_of, urgency_order }
 import ./side { Side }
 import ./solved { Solved }
 import ./splitting { at_least_first_in_one, at_most_first_everywhere, at_most_first_in_both }
@@ -175,7 +175,7 @@ fn Search.some_move_reaches(edit self, parts: [Frozen<Solved>], side: Side, targ
   claim if succeeds { result == move_reaches(lines, side, target) }
 
   // The most urgent line usually has a good move, which ends the search early.
-  order = most_urgent_first(parts)
+  order = urgency_order(parts)
   for done, at in order {
     invariant every earlier in order[..done] { not reaches_in_line(lines, side, earlier, target) }
 

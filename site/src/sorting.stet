@@ -2,7 +2,7 @@
 // coach know nothing of either.
 import json { Json }
 import storage
-import ./listing { gauge_order, usual_order }
+import ./listing { switch_order, usual_order }
 import ./session
 
 data Sorting { is_on: Bool = false }
@@ -27,7 +27,7 @@ tested claim if not session.is_rivals_turn { @held == current_order() }
 
 pub fn set_is_on(is_on: Bool) { @saved.set(Sorting { is_on }) }
 
-fn current_order() -> List<Size> { gauge_order(session.history.now.parts) }
+fn current_order() -> List<Size> { switch_order(session.history.now.parts) }
 
 // This is when your turn begins, however it came about, and when the game ends.
 task follow_the_game {

@@ -1,6 +1,6 @@
 // The coach's advice for this turn, and its mark for your last one.
 import ../briefing { Briefing }
-import ../coaching { explain, forecast, verdict }
+import ../coaching { explain, forecast, describe_mark }
 import ../hints
 import ../session
 import ../words { move_label }
@@ -31,7 +31,7 @@ pub view CoachPanel() {
     if session.history.your_last_step() is some(step) and step.mark is some(mark) {
       <div class="mark" class.costly={mark.cost() > 0}>
         <header><h3>"Your last turn"</h3><span class="certainty solved">"Solved"</span></header>
-        <p>{verdict(step, mark)}</p>
+        <p>{describe_mark(step, mark)}</p>
       </div>
     }
   </section>

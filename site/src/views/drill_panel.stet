@@ -1,5 +1,5 @@
 // A drill's question, and the verdict that takes its place once you've called.
-import ../coaching { gauges_remark, ruling, verdict }
+import ../coaching { gauges_remark, drill_verdict, describe_mark }
 import ../drills { Drill }
 import ../history { Step }
 import ../signs { the }
@@ -23,13 +23,13 @@ pub view Verdict(drill: Drill, step: Step, on.play_out) {
     <div class="ruling" class.wrong={call != drill.right_call()}>
       <header>
         // On a phone, the focus brings the verdict into view from whichever line you moved in.
-        <h2 tabindex="-1" autofocus>{ruling(drill, step.turn)}</h2>
+        <h2 tabindex="-1" autofocus>{drill_verdict(drill, step.turn)}</h2>
         <span class="certainty solved">"Solved"</span>
       </header>
       <p>"Answering is worth {signed(drill.answering)}, and ignoring {signed(drill.ignoring)}."</p>
       <p>
         "You {turn_taken(step.before.game, step.turn)}, which {call.name}s the threat."
-        if step.mark is some(mark) { " {verdict(step, mark)}" }
+        if step.mark is some(mark) { " {describe_mark(step, mark)}" }
       </p>
     </div>
     <div class="reading">

@@ -1,7 +1,7 @@
 // Looks back over a finished game: how the lead moved, which turns cost you, and who paid what.
 import extra/data_table
 import widgets/dialog
-import ../coaching { verdict }
+import ../coaching { describe_mark }
 import ../days { day_after }
 import ../heat { ticks_per_coin }
 import ../review { Outlook, outlooks, receipts }
@@ -60,7 +60,7 @@ view Slips() {
     mark = step.mark else continue
     if step.side() is :rival or mark.cost() == 0 { continue }
     <p class="slip">
-      "You {turn_taken(step.before.game, step.turn)}. {verdict(step, mark)} "
+      "You {turn_taken(step.before.game, step.turn)}. {describe_mark(step, mark)} "
       <button type="button" class="link" on.click={session.rewind(at)}>
         "Retry turn {at + 1}"
       </button>

@@ -1,6 +1,6 @@
 // The scores, what has just happened, and the controls that don't belong to any one line.
 import icons { Icon }
-import ../coaching { ruling }
+import ../coaching { drill_verdict }
 import ../session
 import ../words { closing_result, outcome, turn_taken }
 
@@ -43,7 +43,10 @@ fn prompt() -> Text {
 
   if session.is_rivals_turn { return "{rival} is thinking…" }
   if session.is_covered { return "Answer or ignore?" }
-  if session.occasion is :drill(drill, :judged(step)) { return "{ruling(drill, step.turn)}." }
+  if session.occasion is :drill(drill, :judged(step)) {
+    return "{drill_verdict(drill, step.turn)}."
+  }
+
   if session.news is none {
     return "Your clients wear caps. Get them to the big tips, with one move in one line each turn."
   }
