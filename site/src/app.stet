@@ -1,8 +1,7 @@
 import icons { Icon }
-import widgets/shortcuts
 import widgets/tooltips
-import ./commands { all_commands, run }
-import ./keyboard
+import ./focus_scrolling
+import ./game_keys
 import ./lessons { Lesson }
 import ./picking
 import ./session
@@ -20,20 +19,10 @@ import ./views/scoreboard { Scoreboard }
 import ./views/street { LineRow }
 
 view Page() {
-  var listener = shortcuts.Listener()
-
   <div
     class="page light"
-    on.keydown={
-      // There's no redo, so a key that's held mustn't run through the whole game.
-      if event.repeat { return }
-      chosen = @listener.press(event, all_commands)
-
-      // Other keys, such as those that scroll or zoom, aren't playing.
-      if chosen is not none or event.key is "Tab" | "Enter" | " " { keyboard.note_key() }
-      run(chosen else return)
-    }
-    on.pointerdown={keyboard.note_pointer()}
+    on.keydown={game_keys.press(event)}
+    on.pointerdown={focus_scrolling.note_pointer()}
   >
     <Masthead/>
     <main class="table-top">

@@ -1,4 +1,5 @@
 import test_tabs { BrowserTab, css, open_tab, wait }
+import ./game_keys { all_commands }
 import ./page_helpers { layout_widths, open_window, start_day, take_turns }
 
 with test_tabs

@@ -1,5 +1,5 @@
 // All that the coach has to say about the game as it stands.
-import ./coach { Advice, Reason, estimate, is_exact, reason_for, work_out }
+import ./advice { Advice, Reason, estimate, is_exact, reason_for, work_out }
 import ./game { Game, Turn }
 import ./heat { ticks_per_coin }
 import ./history { History }

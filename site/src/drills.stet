@@ -1,9 +1,9 @@
 // A drill is a threat that you have to answer or ignore, along with what each call is worth.
 import json { Json }
-import ./coach { estimate, threat_after }
+import ./advice { estimate, threat_after }
 import ./days { Day, deal }
 import ./game { Game, Turn }
-import ./gauges { ranked_turns, urgency_at, urgency_elsewhere }
+import ./estimates { ranked_turns, urgency_at, urgency_elsewhere }
 import ./perfect_play { best_lead_in, falls_short, matches_the_game }
 import ./position { Position }
 import ./rivals { Rival }

@@ -1,4 +1,4 @@
-import ./coach { work_out }
+import ./advice { work_out }
 import ./heat { ticks_per_coin }
 import ./history { History }
 import ./rule_helpers { legal_turns }

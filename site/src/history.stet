@@ -1,5 +1,5 @@
 // A game from its start until now, which is what Undo, saving and the coach's marks work from.
-import ./coach { work_out }
+import ./advice { work_out }
 import ./game { Game, Turn }
 import ./perfect_play { best_lead_in, matches_the_game }
 import ./position { Position }

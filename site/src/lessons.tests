@@ -1,4 +1,4 @@
-import ./gauges { ranked_turns }
+import ./estimates { ranked_turns }
 import ./history { replay }
 import ./position { Position }
 import ./words { coins }

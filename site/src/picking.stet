@@ -2,9 +2,9 @@
 // Until then, it's the advised line, or else a drill's threatened line, or else the first.
 import browser
 import ./devices { device_of }
-import ./hints
 import ./position { urgency_order }
 import ./session
+import ./shown_advice
 
 // A pick only counts in the game that it was made in, which is told by `session.games_opened`.
 data Pick { at: Size, in_game: Int }
@@ -18,8 +18,8 @@ fn picked_line() -> Size? {
 }
 
 fn advised_line() -> Size? {
-  if not hints.wants_advice { return none }
-  if hints.advice?.turn() is some(:act(at, _)) { return at }
+  if not shown_advice.wants_advice { return none }
+  if shown_advice.advice?.turn() is some(:act(at, _)) { return at }
 
   // No line is advised while the rival thinks, but the most urgent is the likeliest to be next.
   urgency_order(session.history.now.parts).first()

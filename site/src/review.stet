@@ -1,7 +1,7 @@
 // What there is to say about a game once it's over.
 import fields
+import ./estimates { estimated_lead }
 import ./game { Game }
-import ./gauges { estimated_lead }
 import ./heat { ticks_per_coin }
 import ./history { History }
 import ./line { Line }

@@ -1,8 +1,8 @@
 // The rivals that you can play against. Each of the first three has a habit that can be exploited.
 import json { Json }
-import ./coach
+import ./advice
+import ./estimates { ranked_choices, ranked_turns }
 import ./game { Turn }
-import ./gauges { ranked_choices, ranked_turns }
 import ./position { Position }
 
 pub table Rival | title: Str | habit: Str {
@@ -20,10 +20,10 @@ pub fn Rival.choose(self, position: Position, last: Turn?) -> Turn {
     :greedy => biggest_grab(position)
     :jumpy => answer_to_threat(position, last)
     :steady => none
-    :perfect => coach.work_out(position).turn()
+    :perfect => advice.work_out(position).turn()
   }
 
-  by_habit else coach.estimate(position).turn()
+  by_habit else advice.estimate(position).turn()
 }
 
 fn biggest_grab(position: Position) -> Turn? {
@@ -39,6 +39,6 @@ fn gain_at_once(position: Position, turn: Turn) -> Int {
 }
 
 fn answer_to_threat(position: Position, last: Turn?) -> Turn? {
-  at = try coach.threat_after(position, last)
+  at = try advice.threat_after(position, last)
   :act(at, ranked_choices(position, at)[0].move)
 }

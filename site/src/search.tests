@@ -1,6 +1,6 @@
 import ./counter { Counter }
 import ./days { deal }
-import ./gauges { ranked_turns }
+import ./estimates { ranked_turns }
 import ./notation { line_of }
 import ./rule_helpers { Spot, brute_force, line_from }
 

@@ -2,7 +2,7 @@
 import icons { Icon }
 import widgets/tabs
 import ../closing { note_for }
-import ../gauges { urgency_elsewhere }
+import ../estimates { urgency_elsewhere }
 import ../heat { Heat, ticks_per_coin }
 import ../position { Position }
 import ../side { Side }

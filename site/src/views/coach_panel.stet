@@ -1,8 +1,8 @@
 // The coach's advice for this turn, and its mark for your last one.
 import ../briefing { Briefing }
-import ../coaching { explain, forecast, describe_mark }
-import ../hints
+import ../coach_words { explain, forecast, describe_mark }
 import ../session
+import ../shown_advice
 import ../words { move_label }
 
 pub view CoachPanel() {
@@ -13,16 +13,16 @@ pub view CoachPanel() {
         <input
           type="checkbox"
           role="switch"
-          checked={hints.wants_advice}
-          on.change={hints.set_wants_advice(checked)}
+          checked={shown_advice.wants_advice}
+          on.change={shown_advice.set_wants_advice(checked)}
         />
         "Advice"
       </label>
     </header>
-    <div class="advice" class.roomy={hints.wants_advice}>
-      if hints.briefing is some(briefing) {
+    <div class="advice" class.roomy={shown_advice.wants_advice}>
+      if shown_advice.briefing is some(briefing) {
         <Recommendation briefing={briefing}/>
-      } else if hints.wants_advice {
+      } else if shown_advice.wants_advice {
         <p class="muted">"Let's see what {session.rival.title} does."</p>
       } else {
         <p class="muted">"Read the gauges yourself. I'll mark each turn once you've taken it."</p>
@@ -46,15 +46,19 @@ view Recommendation(briefing: Briefing) {
     <span class="certainty" class.solved={advice is :solved(_)}>{advice.label()}</span>
   </header>
   <p>"{remark.detail} {forecast(advice)}"</p>
-  if hints.shown_turn is some(:act(at, move)) {
+  if shown_advice.shown_turn is some(:act(at, move)) {
     <p><b>"{move_label(position.game.lines[at], move)}."</b></p>
   }
   <div class="controls">
-    if hints.shown_turn is none and advice.turn() is not :wait {
-      <button type="button" class="small" on.click={hints.show_move()}>"Show the move"</button>
+    if shown_advice.shown_turn is none and advice.turn() is not :wait {
+      <button type="button" class="small" on.click={shown_advice.show_move()}>
+        "Show the move"
+      </button>
     }
     if advice is not :solved(_) {
-      <button type="button" class="small" on.click={hints.solve()}>"Solve it exactly"</button>
+      <button type="button" class="small" on.click={shown_advice.solve()}>
+        "Solve it exactly"
+      </button>
     }
   </div>
 }

@@ -1,5 +1,5 @@
 // A drill's question, and the verdict that takes its place once you've called.
-import ../coaching { gauges_remark, drill_verdict, describe_mark }
+import ../coach_words { gauges_remark, drill_verdict, describe_mark }
 import ../drills { Drill }
 import ../history { Step }
 import ../signs { the }

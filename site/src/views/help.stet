@@ -1,7 +1,7 @@
 // The rules that all five lines share, and how to read the gauges.
 import widgets/dialog
 import widgets/shortcuts
-import ../commands { all_commands }
+import ../game_keys { all_commands }
 import ../line { Person }
 import ../side { Side }
 import ./figures { Figure, side_class }

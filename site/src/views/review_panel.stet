@@ -1,7 +1,7 @@
 // Looks back over a finished game: how the lead moved, which turns cost you, and who paid what.
 import extra/data_table
 import widgets/dialog
-import ../coaching { describe_mark }
+import ../coach_words { describe_mark }
 import ../days { day_after }
 import ../heat { ticks_per_coin }
 import ../review { Outlook, outlooks, receipts }

@@ -1,6 +1,6 @@
 // The scores, what has just happened, and the controls that don't belong to any one line.
 import icons { Icon }
-import ../coaching { drill_verdict }
+import ../coach_words { drill_verdict }
 import ../session
 import ../words { closing_result, outcome, turn_taken }
 

@@ -1,11 +1,11 @@
 // One row of the street: a counter's rules, its line and its gauge.
 import icons { Icon }
 import ../game { Turn }
-import ../hints
 import ../line { Line, Move }
 import ../picking { PickableLine }
 import ../previewing { line_preview }
 import ../session
+import ../shown_advice
 import ../side { Side }
 import ../signs { advance_sign, bag_sign, swap_sign, title_of }
 import ../solved { Solved }
@@ -35,7 +35,7 @@ pub view LineRow(at: Size, part: Frozen<Solved>) {
       } else {
         <Moves
           line={line}
-          suggested={move_in(hints.shown_turn, at)}
+          suggested={move_in(shown_advice.shown_turn, at)}
           taken={taken}
           is_enabled={session.is_your_turn}
           preview={@preview}
@@ -60,7 +60,7 @@ view Flags(at: Size) {
     if session.judged_step is some(step) and step.turn.is_in(at) {
       <span class="flag you">"You played here"</span>
     }
-    if hints.advice is some(advice) and advice.turn().is_in(at) {
+    if shown_advice.advice is some(advice) and advice.turn().is_in(at) {
       <span class="flag advised">"{advice.label()}: play here"</span>
     }
   </div>

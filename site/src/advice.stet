@@ -1,6 +1,6 @@
 // The coach's advice about the combined game, and how far it can be trusted.
+import ./estimates { estimated_lead, outranks, ranked_turns, urgency_at, urgency_elsewhere }
 import ./game { Game, Turn }
-import ./gauges { estimated_lead, outranks, ranked_turns, urgency_at, urgency_elsewhere }
 import ./heat { ticks_per_coin }
 import ./line { Move }
 import ./perfect_play { best_lead_in, falls_short, matches_the_game }

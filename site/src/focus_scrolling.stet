@@ -3,11 +3,11 @@ import browser
 import ./sorting
 
 // A tap or a click leaves the focus in a line too, but then the page should stay put.
-var is_in_use = false
+var is_by_keyboard = false
 
-pub fn note_key() { @is_in_use = true }
+pub fn note_key() { @is_by_keyboard = true }
 
-pub fn note_pointer() { @is_in_use = false }
+pub fn note_pointer() { @is_by_keyboard = false }
 
 // This leaves room for a focus ring, and for the flags on a line's top edge.
 const wanted_margin = 12.0
@@ -17,7 +17,7 @@ task follow_the_focus {
 
   // By then, a drill's verdict has taken the focus out of the lines.
   await next_draw()
-  if not @is_in_use { return }
+  if not @is_by_keyboard { return }
   focused = document.query_selector(".line:focus, .line :focus") else return
   box = focused.get_bounding_client_rect()
   (top, bottom) = (hidden_by_scoreboard(), F64(window.inner_height))

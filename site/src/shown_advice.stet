@@ -1,6 +1,6 @@
-// How much help you've asked the coach for, and the advice that results.
+// The advice that the page shows now, which depends on how much help you've asked the coach for.
 import ./briefing { Briefing, brief }
-import ./coach { Advice }
+import ./advice { Advice }
 import ./game { Game, Turn }
 import ./session
 

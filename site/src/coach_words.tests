@@ -1,4 +1,4 @@
-import ./coach { reason_for, work_out }
+import ./advice { reason_for, work_out }
 import ./days { deal }
 import ./game { Turn }
 import ./heat { ticks_per_coin }

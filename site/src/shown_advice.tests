@@ -2,8 +2,8 @@
 // model's game, and the coach's advice about that very game.
 import random
 import test_tabs { BrowserTab, css, open_tab, wait }
-import ./coach { estimate, reason_for, work_out }
-import ./coaching { explain, forecast }
+import ./advice { estimate, reason_for, work_out }
+import ./coach_words { explain, forecast }
 import ./days { deal }
 import ./lessons { Lesson }
 import ./page_helpers { start_day }

@@ -1,8 +1,8 @@
-// What the coach says.
-import ./coach { Advice, Reason }
+// Puts the coach's advice, its marks and its verdicts on drills into words.
+import ./advice { Advice, Reason }
 import ./drills { Drill }
+import ./estimates { urgency_elsewhere }
 import ./game { Turn }
-import ./gauges { urgency_elsewhere }
 import ./history { Mark, Step }
 import ./position { Position }
 import ./signs { the }
