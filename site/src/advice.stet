@@ -1,9 +1,9 @@
-// The coach's advice about the combined game, and how far it can be trusted.
+// Works out the coach's advice about the combined game, its reason, and how far it can be trusted.
 import ./estimates { estimated_lead, outranks, ranked_turns, urgency_at, urgency_elsewhere }
 import ./game { Game, Turn }
 import ./heat { ticks_per_coin }
 import ./line { Move }
-import ./perfect_play { best_lead_in, falls_short, matches_the_game }
+import ./perfect_play { best_lead_in, falls_short, first_lead, matches_the_game }
 import ./position { Position }
 import ./search { Solution }
 import ./settled { are_settled, is_settled_or_has_a_move, owes, waits_or_collects }
@@ -12,6 +12,35 @@ import ./settled { are_settled, is_settled_or_has_a_move, owes, waits_or_collect
 const usual_max_steps = 1_000_000
 
 pub type Advice = estimate(turn: Turn, your_lead: Int) | solved(Solution)
+
+// Only `advise` makes one, so a reason always goes with its own advice.
+pub type AdviceWithReason { pub readonly advice: Advice, pub readonly reason: Reason }
+
+// All that the coach has to say about the game as it stands. `last` is the turn that led to it, and
+// `asked_to_solve` is the game in which you last asked for a solution, which may be long gone.
+pub fn advise(now: Position, last: Turn?, asked_to_solve: Game?) -> AdviceWithReason {
+  require not now.game.is_over()
+
+  // Whichever game that was, solved advice and its reason are true of the one that's being played.
+  claim if result.advice.label() != "Estimate" {
+    asked_to_solve == now.game
+      and is_exact(result.advice, now.game)
+      and result.reason.is_true(now, result.advice.turn(), last)
+  }
+
+  // An estimate is legal too, and the reason that it gives for a move is just as true.
+  claim now.game.after(result.advice.turn()) is not none
+  claim result.advice.turn() is :wait or result.reason.is_true(now, result.advice.turn(), last)
+
+  // An estimate never promises you more than going first in every line would give.
+  claim if result.advice.label() == "Estimate" and now.game.mover is :you {
+    result.advice.your_lead()
+      <= now.game.lines.sum(line => first_lead([line], :you)) * ticks_per_coin
+  }
+
+  advice = if asked_to_solve == now.game { work_out(now) } else { estimate(now) }
+  AdviceWithReason { reason: reason_for(now, advice.turn(), last), advice }
+}
 
 // What the gauges say the mover should do. It's the method that a player can learn.
 pub fn estimate(position: Position) -> Advice {

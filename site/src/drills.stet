@@ -2,8 +2,8 @@
 import json { Json }
 import ./advice { estimate, threat_after }
 import ./days { Day, deal }
-import ./game { Game, Turn }
 import ./estimates { ranked_turns, urgency_at, urgency_elsewhere }
+import ./game { Game, Turn }
 import ./perfect_play { best_lead_in, falls_short, matches_the_game }
 import ./position { Position }
 import ./rivals { Rival }

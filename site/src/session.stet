@@ -3,9 +3,10 @@ import json { Json }
 import storage
 import ./days { Day, deal }
 import ./drills { Drill, drill_of, drill_rival }
-import ./game { Game, Turn }
+import ./game { Turn }
 import ./history { History, Step, replay }
 import ./lessons { Lesson }
+import ./news { latest_news }
 import ./record { Record }
 import ./rivals { Rival }
 
@@ -23,9 +24,6 @@ pub type Occasion = day | lesson(Lesson) | drill(Drill, Stage)
 
 // The turn that a drill is judged on stays out of the history, so that the board doesn't move.
 pub type Stage = covered | judged(Step) | played_out
-
-// A turn that was taken in the game `before`.
-pub data News { who: Text, before: Game, turn: Turn }
 
 live saved = storage.slot(
   "day",
@@ -65,14 +63,7 @@ pub live is_your_turn = @game.mover is :you and not @game.is_over() and @judged_
 pub live is_rivals_turn = @game.mover is :rival and not @game.is_over()
 pub live has_won = @game.is_over() and @game.your_lead() > 0
 pub live can_undo = @history.your_last_step() is not none
-
-// A drill's history begins after the threat, so nothing can go back past it.
-pub live news: News? = if @history.steps.last() is some(step) {
-  who = if step.side() is :you { "You" } else { @rival.title }
-  News { who, before: step.before.game, turn: step.turn }
-} else {
-  @drill.map(it => News { who: drill_rival.title, before: it.before, turn: it.last_turn })
-}
+pub live news = latest_news(@history, @rival, @drill)
 
 pub fn play(turn: Turn) {
   if not @is_your_turn { return }

@@ -1,6 +1,5 @@
 // The advice that the page shows now, which depends on how much help you've asked the coach for.
-import ./briefing { Briefing, brief }
-import ./advice { Advice }
+import ./advice { Advice, AdviceWithReason, advise }
 import ./game { Game, Turn }
 import ./session
 
@@ -19,19 +18,19 @@ pub live wants_advice = match session.occasion {
 var asked_to_solve: Game? = none
 var asked_for_move: Game? = none
 
-pub live briefing: Briefing? = if not @wants_advice or not session.is_your_turn {
+pub live with_reason: AdviceWithReason? = if not @wants_advice or not session.is_your_turn {
   none
 } else {
-  brief(session.history, @asked_to_solve, lead_in: session.drill?.last_turn)
+  advise(session.history.now, session.news?.turn, @asked_to_solve)
 }
 
-pub live advice: Advice? = @briefing?.advice
+pub live advice: Advice? = @with_reason?.advice
 
 tested claim if @advice is some(:solved(solution)) { solution.game == session.game }
 
 pub live shown_turn: Turn? = if @asked_for_move == session.game { @advice?.turn() } else { none }
 
-tested claim if session.is_covered { @briefing is none and @shown_turn is none }
+tested claim if session.is_covered { @with_reason is none and @shown_turn is none }
 
 pub fn set_wants_advice(is_wanted: Bool) {
   if session.occasion is :day {

@@ -1,5 +1,5 @@
 // The coach's advice for this turn, and its mark for your last one.
-import ../briefing { Briefing }
+import ../advice { Advice, Reason }
 import ../coach_words { explain, forecast, describe_mark }
 import ../session
 import ../shown_advice
@@ -20,8 +20,8 @@ pub view CoachPanel() {
       </label>
     </header>
     <div class="advice" class.roomy={shown_advice.wants_advice}>
-      if shown_advice.briefing is some(briefing) {
-        <Recommendation briefing={briefing}/>
+      if shown_advice.with_reason is some(given) {
+        <Recommendation advice={given.advice} reason={given.reason}/>
       } else if shown_advice.wants_advice {
         <p class="muted">"Let's see what {session.rival.title} does."</p>
       } else {
@@ -37,9 +37,9 @@ pub view CoachPanel() {
   </section>
 }
 
-view Recommendation(briefing: Briefing) {
-  (position, advice) = (session.history.now, briefing.advice)
-  remark = explain(position, briefing.reason, session.rival.title)
+view Recommendation(advice: Advice, reason: Reason) {
+  position = session.history.now
+  remark = explain(position, reason, session.rival.title)
 
   <header>
     <h3>{remark.headline}</h3>
