@@ -1,11 +1,14 @@
 import icons { Icon }
 import widgets/tooltips
+import ./drilling
 import ./focus_scrolling
 import ./game_keys
 import ./lessons { Lesson }
+import ./passed_lessons
 import ./picking
 import ./session
 import ./sorting
+import ./turns
 import ./views/close_up { CloseUp }
 import ./views/coach_panel { CoachPanel }
 import ./views/drill_bar { DrillBar }
@@ -28,7 +31,7 @@ view Page() {
     <main class="table-top">
       <div class="street">
         if session.occasion is :lesson(lesson) { <LessonPanel lesson={lesson}/> }
-        if session.drill is some(drill) { <DrillBar day={drill.day}/> }
+        if drilling.drill is some(drill) { <DrillBar day={drill.day}/> }
         <OrderSwitch/>
         for at in sorting.order key at {
           <LineRow at={at} part={session.history.now.parts[at]}/>
@@ -38,11 +41,11 @@ view Page() {
         <Scoreboard/>
         if session.game.is_over() {
           <ReviewPanel/>
-        } else if session.occasion is :drill(drill, :covered) {
+        } else if drilling.is_covered and drilling.drill is some(drill) {
           <Question drill={drill}/>
         } else {
-          if session.occasion is :drill(drill, :judged(step)) {
-            <Verdict drill={drill} step={step} on.play_out={session.play_out()}/>
+          if drilling.drill is some(drill) and drilling.judged_step is some(step) {
+            <Verdict drill={drill} step={step} on.play_out={drilling.play_out()}/>
           } else {
             <CoachPanel/>
           }
@@ -62,16 +65,16 @@ view Masthead() {
   var is_choosing = false
   var shows_help = false
   live next_lesson =
-    Lesson.all.first_where(lesson => not session.passed.has(lesson)) else :biggest_fight
+    Lesson.all.first_where(lesson => not passed_lessons.has(lesson)) else :biggest_fight
 
   <header class="masthead">
     <h1>"Five Lines at Once"</h1>
     occasion = match session.occasion {
       :day => "Day {session.day}"
       :lesson(_) => "A lesson"
-      :drill(_, _) => "A drill"
+      :drill(_) => "A drill"
     }
-    <p>"{occasion}, against {session.rival.title}, who {session.rival.habit}"</p>
+    <p>"{occasion}, against {turns.rival.title}, who {turns.rival.habit}"</p>
     <div class="controls">
       <button type="button" on.click={@shows_help = true}>
         <Icon name={icons.book_open}/>"How to play"
@@ -83,7 +86,7 @@ view Masthead() {
       } else {
         <button type="button" on.click={session.resume_day()}>"Back to day {session.day}"</button>
       }
-      <button type="button" on.click={_ = session.start_drill_above(0)}>
+      <button type="button" on.click={_ = drilling.start_above(0)}>
         <Icon name={icons.target}/>"Drills"
       </button>
       <button type="button" on.click={@is_choosing = true}>

@@ -3,6 +3,7 @@ import widgets/shortcuts { Command }
 import ./focus_scrolling
 import ./session
 import ./shown_advice
+import ./turns
 
 pub type Action = wait | undo | show_move | solve
 
@@ -27,7 +28,7 @@ pub fn press(event: KeyEvent) {
 
 fn run(chosen: Action) {
   match chosen {
-    :wait => session.play(:wait)
+    :wait => turns.play(:wait)
     :undo => session.undo()
     :show_move => shown_advice.show_move()
     :solve => shown_advice.solve()

@@ -2,6 +2,7 @@
 // Until then, it's the advised line, or else a drill's threatened line, or else the first.
 import browser
 import ./devices { device_of }
+import ./drilling
 import ./position { urgency_order }
 import ./session
 import ./shown_advice
@@ -11,7 +12,7 @@ data Pick { at: Size, in_game: Int }
 
 var latest: Pick? = none
 
-pub live close_up_line: Size = picked_line() else advised_line() else session.drill?.threat else 0
+pub live close_up_line: Size = picked_line() else advised_line() else drilling.drill?.threat else 0
 
 fn picked_line() -> Size? {
   if @latest is some(latest) and latest.in_game == session.games_opened { latest.at } else { none }
@@ -27,7 +28,7 @@ fn advised_line() -> Size? {
 
 // You can't help pointing at lines to call a drill, and there's no close-up to steer until then.
 pub fn pick(at: Size) {
-  if not session.is_covered { @latest = Pick { at, in_game: session.games_opened } }
+  if not drilling.is_covered { @latest = Pick { at, in_game: session.games_opened } }
 }
 
 // The pointer also enters a line when a dialog closes or the page shifts, and a finger does at the

@@ -4,7 +4,7 @@ import browser
 import ./counter { Counter }
 import ./devices { device_of }
 import ./line { Move }
-import ./session
+import ./turns
 
 // Each of these can be on one of a line's buttons at a time. A touch is only on one until it lifts.
 type Pointer = hover | touch | keyboard
@@ -19,7 +19,7 @@ fn pointer_of(event: Event?) -> Pointer {
 pub helper line_preview(counter: Counter) {
   var pointings: List<Pointing> = []
 
-  pub live move: Move? = if session.is_your_turn { @pointings.last()?.move } else { none }
+  pub live move: Move? = if turns.is_yours { @pointings.last()?.move } else { none }
 
   pub fn point(by: Pointer, move: Move) {
     leave(by)

@@ -2,8 +2,10 @@
 // coach know nothing of either.
 import json { Json }
 import storage
+import ./drilling
 import ./listing { switch_order, usual_order }
 import ./session
+import ./turns
 
 data Sorting { is_on: Bool = false }
 Sorting is Json
@@ -16,14 +18,14 @@ var held = current_order()
 pub live is_on = @saved.value.is_on
 
 // Sorting a covered drill would give its gauges away.
-pub live order: List<Size> = if @is_on and not session.is_covered {
+pub live order: List<Size> = if @is_on and not drilling.is_covered {
   @held
 } else {
   usual_order(session.game.lines.size)
 }
 
 tested claim @order.sorted() == usual_order(session.game.lines.size)
-tested claim if not session.is_rivals_turn { @held == current_order() }
+tested claim if not turns.is_rivals { @held == current_order() }
 
 pub fn set_is_on(is_on: Bool) { @saved.set(Sorting { is_on }) }
 
@@ -31,7 +33,7 @@ fn current_order() -> List<Size> { switch_order(session.history.now.parts) }
 
 // This is when your turn begins, however it came about, and when the game ends.
 task follow_the_game {
-  run while not session.is_rivals_turn
+  run while not turns.is_rivals
   restart on session.game
 
   @held = current_order()

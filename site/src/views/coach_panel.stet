@@ -3,6 +3,7 @@ import ../advice { Advice, Reason }
 import ../coach_words { explain, forecast, describe_mark }
 import ../session
 import ../shown_advice
+import ../turns
 import ../words { move_label }
 
 pub view CoachPanel() {
@@ -23,7 +24,7 @@ pub view CoachPanel() {
       if shown_advice.with_reason is some(given) {
         <Recommendation advice={given.advice} reason={given.reason}/>
       } else if shown_advice.wants_advice {
-        <p class="muted">"Let's see what {session.rival.title} does."</p>
+        <p class="muted">"Let's see what {turns.rival.title} does."</p>
       } else {
         <p class="muted">"Read the gauges yourself. I'll mark each turn once you've taken it."</p>
       }
@@ -39,7 +40,7 @@ pub view CoachPanel() {
 
 view Recommendation(advice: Advice, reason: Reason) {
   position = session.history.now
-  remark = explain(position, reason, session.rival.title)
+  remark = explain(position, reason, turns.rival.title)
 
   <header>
     <h3>{remark.headline}</h3>

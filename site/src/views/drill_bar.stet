@@ -1,7 +1,7 @@
 // Says which drill this is and how you've done so far, and opens other drills.
 import ../days { Day }
+import ../drilling
 import ../drills { Call }
-import ../session
 import ../words { bad_number }
 
 pub view DrillBar(day: Day) {
@@ -23,7 +23,7 @@ pub view DrillBar(day: Day) {
   }
 
   fn open(number: Day) {
-    if not session.start_drill(number) {
+    if not drilling.start(number) {
       @refusal = "Day {number} has no drill."
       return
     }
@@ -35,10 +35,10 @@ pub view DrillBar(day: Day) {
   }
 
   fn open_next() {
-    if not session.start_drill_above(day) { @refusal = "There are no more drills above this one." }
+    if not drilling.start_above(day) { @refusal = "There are no more drills above this one." }
   }
 
-  record = session.record
+  record = drilling.record
 
   <section id="drills" class="panel drills" aria-label="Drill" tabindex="-1">
     <h2>"Drill {day}"</h2>
@@ -63,7 +63,7 @@ pub view DrillBar(day: Day) {
       <button
         type="button"
         disabled={record.missed.is_empty()}
-        on.click={open(session.record.missed.first() else return)}
+        on.click={open(drilling.record.missed.first() else return)}
       >
         "Missed ({record.missed.size})"
       </button>

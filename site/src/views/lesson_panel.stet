@@ -1,6 +1,7 @@
 // The row of lessons, and the question or the moral of the one that's being played.
 import icons { Icon }
 import ../lessons { Lesson }
+import ../passed_lessons
 import ../session
 
 pub view LessonPanel(lesson: Lesson) {
@@ -13,7 +14,7 @@ pub view LessonPanel(lesson: Lesson) {
           aria-current={other == lesson}
           on.click={session.start_lesson(other)}
         >
-          if session.passed.has(other) { <Icon name={icons.check} class="passed"/> }
+          if passed_lessons.has(other) { <Icon name={icons.check} class="passed"/> }
           "Lesson {Int(other) + 1}"
         </button>
       }

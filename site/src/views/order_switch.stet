@@ -1,5 +1,5 @@
 // The switch that lists the most urgent line first.
-import ../session
+import ../drilling
 import ../sorting
 
 pub view OrderSwitch() {
@@ -15,7 +15,7 @@ pub view OrderSwitch() {
       "Most urgent first"
     </label>
     <span id="order-note">
-      if sorting.is_on and session.is_covered { "once you've called" }
+      if sorting.is_on and drilling.is_covered { "once you've called" }
     </span>
   </div>
 }

@@ -6,13 +6,14 @@ import ../days { day_after }
 import ../heat { ticks_per_coin }
 import ../review { Outlook, outlooks, receipts }
 import ../session
+import ../turns
 import ../words { outcome, signed_coins, turn_taken }
 
 pub view ReviewPanel() {
   var shows_receipts = false
 
   <section class="panel review" aria-label="Review">
-    <h2>{outcome(session.game.your_lead(), session.rival.title)}</h2>
+    <h2>{outcome(session.game.your_lead(), turns.rival.title)}</h2>
     <LeadChart moments={outlooks(session.history)}/>
     <Slips/>
     <div class="controls">
@@ -27,7 +28,7 @@ view Onward() {
   match session.occasion {
     :day => <button
       class="primary"
-      on.click={session.start_day(day_after(session.day), session.rival)}
+      on.click={session.start_day(day_after(session.day), turns.rival)}
     >
       "Next day"
     </button>
@@ -46,7 +47,7 @@ view Onward() {
     :lesson(_) => <button class="primary" on.click={session.resume_day()}>"Play a full day"</button>
 
     // The drill's own bar has the way onward.
-    :drill(_, _) => {}
+    :drill(_) => {}
   }
 }
 
@@ -121,7 +122,7 @@ view Receipts(on.close) {
     data_table.column("paid_to", "Paid to"),
     data_table.column("tip", "Tip", numeric: true),
   ]
-  live rows = receipts(session.game, session.rival.title)
+  live rows = receipts(session.game, turns.rival.title)
   live table =
     data_table.table(@rows, receipt => receipt.client, @columns, @query, on.query: @query = value)
 

@@ -1,11 +1,13 @@
 // The scores, what has just happened, and the controls that don't belong to any one line.
 import icons { Icon }
 import ../coach_words { drill_verdict }
+import ../drilling
 import ../session
+import ../turns
 import ../words { closing_result, outcome, turn_taken }
 
 pub view Scoreboard() {
-  (game, rival) = (session.game, session.rival.title)
+  (game, rival) = (session.game, turns.rival.title)
 
   <section class="panel scoreboard" aria-label="Score">
     <dl class="scores">
@@ -13,22 +15,22 @@ pub view Scoreboard() {
       <div class="rival"><dt>{rival}</dt><dd>"{game.score(:rival)}"</dd></div>
     </dl>
     <p class="news" role="status">
-      if session.news is some(news) { "{news.who} {turn_taken(news.before, news.turn)}. " }
+      if turns.news is some(news) { "{news.who} {turn_taken(news.before, news.turn)}. " }
       <b>{prompt()}</b>
     </p>
     <p id="closing" class="closing">
-      if session.is_your_turn { "{closing_result(game, rival)}" }
+      if turns.is_yours { "{closing_result(game, rival)}" }
     </p>
     <div class="controls">
       <button
         type="button"
         aria-describedby="closing"
-        aria-disabled={not session.is_your_turn}
-        class.taken={session.judged_step?.turn is some(:wait)}
-        on.click={session.play(:wait)}
+        aria-disabled={not turns.is_yours}
+        class.taken={drilling.judged_step?.turn is some(:wait)}
+        on.click={turns.play(:wait)}
       >
         <Icon name={icons.hourglass}/>
-        if session.is_your_turn and game.other_waited { "End day" } else { "Wait" }
+        if turns.is_yours and game.other_waited { "End day" } else { "Wait" }
       </button>
       <button type="button" disabled={not session.can_undo} on.click={session.undo()}>
         <Icon name={icons.undo_2}/>"Undo"
@@ -38,16 +40,16 @@ pub view Scoreboard() {
 }
 
 fn prompt() -> Text {
-  (game, rival) = (session.game, session.rival.title)
+  (game, rival) = (session.game, turns.rival.title)
   if game.is_over() { return "{outcome(game.your_lead(), rival)}." }
 
-  if session.is_rivals_turn { return "{rival} is thinking…" }
-  if session.is_covered { return "Answer or ignore?" }
-  if session.occasion is :drill(drill, :judged(step)) {
+  if turns.is_rivals { return "{rival} is thinking…" }
+  if drilling.is_covered { return "Answer or ignore?" }
+  if drilling.drill is some(drill) and drilling.judged_step is some(step) {
     return "{drill_verdict(drill, step.turn)}."
   }
 
-  if session.news is none {
+  if turns.news is none {
     return "Your clients wear caps. Get them to the big tips, with one move in one line each turn."
   }
 

@@ -1,14 +1,15 @@
 // One row of the street: a counter's rules, its line and its gauge.
 import icons { Icon }
+import ../drilling
 import ../game { Turn }
 import ../line { Line, Move }
 import ../picking { PickableLine }
 import ../previewing { line_preview }
-import ../session
 import ../shown_advice
 import ../side { Side }
 import ../signs { advance_sign, bag_sign, swap_sign, title_of }
 import ../solved { Solved }
+import ../turns
 import ./figures { Suitcase }
 import ./gauge { CoveredGauge, Gauge }
 import ./moves { Moves }
@@ -18,7 +19,7 @@ pub view LineRow(at: Size, part: Frozen<Solved>) {
   live preview = line_preview(part.line.counter)
 
   line = part.line
-  taken = move_in(session.judged_step?.turn, at)
+  taken = move_in(drilling.judged_step?.turn, at)
 
   <PickableLine
     at={at}
@@ -37,13 +38,13 @@ pub view LineRow(at: Size, part: Frozen<Solved>) {
           line={line}
           suggested={move_in(shown_advice.shown_turn, at)}
           taken={taken}
-          is_enabled={session.is_your_turn}
+          is_enabled={turns.is_yours}
           preview={@preview}
-          on.play={session.play(:act(at, value))}
+          on.play={turns.play(:act(at, value))}
         />
       }
     </div>
-    if session.is_covered { <CoveredGauge/> } else { <Gauge part={part} preview={@preview.move}/> }
+    if drilling.is_covered { <CoveredGauge/> } else { <Gauge part={part} preview={@preview.move}/> }
   </PickableLine>
 }
 
@@ -53,11 +54,11 @@ fn move_in(turn: Turn?, line: Size) -> Move? {
 
 view Flags(at: Size) {
   <div class="flags">
-    is_fresh = session.is_your_turn or session.judged_step is not none
-    if is_fresh and session.news is some(news) and news.turn.is_in(at) {
+    is_fresh = turns.is_yours or drilling.judged_step is not none
+    if is_fresh and turns.news is some(news) and news.turn.is_in(at) {
       <span class="flag rival">"{news.who} moved here"</span>
     }
-    if session.judged_step is some(step) and step.turn.is_in(at) {
+    if drilling.judged_step is some(step) and step.turn.is_in(at) {
       <span class="flag you">"You played here"</span>
     }
     if shown_advice.advice is some(advice) and advice.turn().is_in(at) {
