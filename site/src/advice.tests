@@ -39,12 +39,6 @@ test "a small game is solved, and the forecast is your lead even on the rival's 
   expect advice.label() == "Solved" and advice.your_lead() == (-7 + 2) * ticks_per_coin
 }
 
-test "an estimate takes the first fight, gives up the second, and counts half of the third" {
-  lines = ["9R 2Y!", "6R 2Y!", "3R 1Y!", "3Y"].map(text => line_of(:bakery, text))
-  expect estimated_lead(Position(Game(lines, :you))) == (7 - 4 + 1 + 3) * ticks_per_coin
-  expect estimated_lead(Position(Game(lines, :rival))) == (7 - 4 + 1 - 3) * ticks_per_coin
-}
-
 test "in settled lines the coach collects what's owed, and then waits" {
   position = Position(Game([line_of(:bakery, "9Y! 2s"), line_of(:bakery, "9s 2Y!")], :you))
   turn = work_out(position).turn()

@@ -64,7 +64,7 @@ fn total_mean(means: [Int], exchanges: Int) -> Int {
 
 fn has_bit(bits: Int, at: Size) -> Bool { (bits >> at) & 1 == 1 }
 
-fn with_sides_exchanged(line: Line) -> Line {
+pub fn with_sides_exchanged(line: Line) -> Line {
   people = line.people.map(person => Person { ..person, side: person.side?.other() })
   Line(line.counter, line.tips, people)
 }

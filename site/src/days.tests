@@ -1,9 +1,6 @@
 import codec
 import sha256
-import ./lessons { Lesson }
 import ./rule_helpers { written }
-import ./solved { Solved }
-import ./words { coins }
 
 expect fairest_exchanges([5, 3, 1]) == 0b110
 
@@ -57,32 +54,4 @@ test "the first 500 days deal what they always have" {
   deals = List.filled_by(500, at => dealt(at + 1)).join("\n")
   expect codec.hex(sha256.sha256(deals))
     == "b51a12180d5933bd8ff24431264e716af50e88bf6ae3a05e858679432bd6746d"
-}
-
-// The coach and the sorted lines compare urgencies in sixteenths of a coin, and a gauge rounds them
-// to tenths.
-test "a more urgent line always has a higher reading, wherever a day or a lesson can get to" {
-  var starts = Lesson.all.flat_map(lesson => lesson.start().lines)
-  for counter in Counter.all {
-    for opening in Pace.all.flat_map(pace => openings_at(counter, pace)) {
-      line = line_of(counter, opening)
-      starts.append([line, with_sides_exchanged(line)])
-    }
-  }
-
-  var urgencies = Set<Int>()
-  for start in starts {
-    var unvisited: List<Frozen<Solved>> = [solve(start)]
-    var visited = Set<Line>()
-    while unvisited.pop() is some(part) {
-      if visited.has(part.line) { continue }
-      visited.add(part.line)
-      urgencies.add(part.heat.urgency())
-      for choice in part.choices.you + part.choices.rival { unvisited.push(choice.next) }
-    }
-  }
-
-  var readings = Set<Text>()
-  for urgency in urgencies { readings.add(coins(urgency)) }
-  expect readings.size == urgencies.size and readings.has("7.3")
 }

@@ -6,7 +6,7 @@ import ./page_helpers { open_drill, record_on, take_turns }
 
 with test_tabs
 
-// Three of the ticket's drills, each with a move that answers its threat. A wait ignores it.
+// Three drills, each with a move that answers its threat. A wait ignores it.
 table Sample | day: Int | answer: Str            | is_to_answer: Bool {
   first      | 1        | "Advance to serve Abe" | true
   fourth     | 4        | "Swap Lou with Hal"    | false

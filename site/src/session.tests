@@ -3,37 +3,31 @@ import ./page_helpers { follow_the_solver, open_drill, take_turns }
 
 with test_tabs
 
-test "a new game takes the chosen day and rival, and the old rival doesn't answer in it" {
+test "undo restores the start, whether or not the rival has answered" {
   tab = open_tab("/")
-  first_day = tab.texts(css(".place"))
+
+  // Pressing a move points at its line, and the close-up stays there after an undo.
+  tab.click("Bakery close-up")
+  start = tab.texts(css("main"))
   tab.click("Advance to serve Ada")
-  tab.click("New game")
-  tab.click("Gus grabs the biggest tip")
-  tab.click("Start")
+  wait(each(300ms, 3s))
+  tab.click("Undo")
   wait(3s)
-  expect tab.is_visible("Day 2, against Gus, who grabs the biggest tip")
-  expect tab.texts(css(".place")) != first_day
-  expect tab.texts(css(".scores dd")) == ["0", "0"] and tab.count(css(".flag.rival")) == 0
+  expect tab.texts(css("main")) == start and tab.is_disabled("Undo")
 }
 
-test "a new game needs a proper day, and canceling changes nothing" {
+test "each undo takes back just one of your turns, with its mark" {
   tab = open_tab("/")
-  tab.click("New game")
-  tab.click("Gus grabs the biggest tip")
-  tab.type(css("[inputmode]"), each("", "0", "soon"))
-  expect tab.is_disabled("Start")
-  tab.click("Cancel")
-  expect tab.is_visible("Day 1, against Juno, who answers every threat")
-}
+  var screens = List<List<Text>>()
+  for label in ["Advance to serve Ada", "Advance to serve Gia and Hal", "Wait"] {
+    screens.push(tab.texts(css(".street, .scoreboard, .coach")))
+    take_turns(tab, [label])
+  }
 
-test "a bad day's number gets a sentence, which goes once the number is mended" {
-  tab = open_tab("/")
-  tab.click("New game")
-  tab.type(css("[inputmode]"), each("", "0", "x", "-3", "1.5", "{Int.max_value()}0"))
-  expect tab.texts(css("dialog [role=alert]"))
-    == ["That has to be a whole number, from 1 to about nine quintillion."]
-  tab.type(css("[inputmode]"), "7")
-  expect tab.count(css("dialog [role=alert]")) == 0 and tab.is_enabled("Start")
+  for screen in reverse screens {
+    tab.click("Undo")
+    expect tab.texts(css(".street, .scoreboard, .coach")) == screen
+  }
 }
 
 test "a reload keeps the game, even while the rival is thinking, and keeps an undo" {
@@ -51,14 +45,17 @@ test "a reload keeps the game, even while the rival is thinking, and keeps an un
   expect tab.texts(css(".scores dd")) == ["0", "0"]
 }
 
-test "two tabs share one game, and the rival answers each turn once" {
-  (first, second) = (open_tab("/"), open_tab("/"))
-  first.click("Advance to serve Ada")
-  wait(3s)
-  second.click("Advance to serve Gia and Hal")
-  wait(3s)
-  expect first.texts(css(".scene")) == second.texts(css(".scene"))
-  expect first.texts(css(".scores dd")) == ["23", "15"] and first.is_visible("Your turn.")
+test "the day's game is still there after a lesson" {
+  tab = open_tab("/")
+  tab.click("Advance to serve Gia and Hal")
+  tab.click("Station close-up")
+  tab.click("Lessons")
+  expect tab.texts(css(".close-up h2")) == ["Bakery"]
+  tab.click("Swap Ben with Ada")
+  tab.click("Back to day 1")
+  expect tab.texts(css(".scores dd")) == ["10", "15"]
+  wait(2s)
+  expect tab.is_visible("Juno moved here")
 }
 
 test "a drill, even one that's won, leaves the saved day and the passed lessons alone" {

@@ -64,3 +64,30 @@ test "an estimate doesn't promise more than going first in every line would give
   expect tab.texts(css(".advice .certainty")) == ["Estimate"]
   expect tab.has_text(css(".advice"), "You should finish about 2 behind.")
 }
+
+test "the coach says to answer a large threat, and to ignore a small one" {
+  tab = open_tab("/")
+  tab.click("Lessons")
+  expect tab.count(css(".advice h3")) == 0
+  tab.click("Advice")
+  take_turns(tab, ["Lesson 2"])
+  expect tab.texts(css(".advice h3")) == ["Answer at the bakery"]
+  expect tab.has_text(css(".advice"), "worth about 8. The best move elsewhere is worth about 5.")
+  take_turns(tab, ["Lesson 3"])
+  expect tab.texts(css(".advice h3")) == ["Ignore the threat"]
+  expect tab.has_text(
+    css(".advice"),
+    "bakery is worth about 3. Play at the post office, where a move is worth about 5.",
+  )
+}
+
+test "solving corrects an estimate that was wrong" {
+  tab = open_tab("/")
+  tab.click("Lessons")
+  tab.click("Lesson 5")
+  tab.click("Advice")
+  expect tab.texts(css(".post_office .flag")) == ["Estimate: play here"]
+  tab.click("Solve it exactly")
+  expect tab.texts(css(".bakery .flag")) == ["Solved: play here"]
+  expect tab.has_text(css(".advice"), "The gauges mislead here.")
+}

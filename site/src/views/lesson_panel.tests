@@ -3,33 +3,6 @@ import ../page_helpers { take_turns }
 
 with test_tabs
 
-test "the coach says to answer a large threat, and to ignore a small one" {
-  tab = open_tab("/")
-  tab.click("Lessons")
-  expect tab.count(css(".advice h3")) == 0
-  tab.click("Advice")
-  take_turns(tab, ["Lesson 2"])
-  expect tab.texts(css(".advice h3")) == ["Answer at the bakery"]
-  expect tab.has_text(css(".advice"), "worth about 8. The best move elsewhere is worth about 5.")
-  take_turns(tab, ["Lesson 3"])
-  expect tab.texts(css(".advice h3")) == ["Ignore the threat"]
-  expect tab.has_text(
-    css(".advice"),
-    "bakery is worth about 3. Play at the post office, where a move is worth about 5.",
-  )
-}
-
-test "solving corrects an estimate that was wrong" {
-  tab = open_tab("/")
-  tab.click("Lessons")
-  tab.click("Lesson 5")
-  tab.click("Advice")
-  expect tab.texts(css(".post_office .flag")) == ["Estimate: play here"]
-  tab.click("Solve it exactly")
-  expect tab.texts(css(".bakery .flag")) == ["Solved: play here"]
-  expect tab.has_text(css(".advice"), "The gauges mislead here.")
-}
-
 test "a lesson is passed by winning it, and not by finishing it" {
   tab = open_tab("/")
   tab.click("Lessons")
@@ -53,19 +26,6 @@ test "a lesson is passed by winning it, and not by finishing it" {
   tab.click("Close")
   tab.click("Next lesson")
   expect tab.is_visible("The same threat?")
-}
-
-test "the day's game is still there after a lesson" {
-  tab = open_tab("/")
-  tab.click("Advance to serve Gia and Hal")
-  tab.click("Station close-up")
-  tab.click("Lessons")
-  expect tab.texts(css(".close-up h2")) == ["Bakery"]
-  tab.click("Swap Ben with Ada")
-  tab.click("Back to day 1")
-  expect tab.texts(css(".scores dd")) == ["10", "15"]
-  wait(2s)
-  expect tab.is_visible("Juno moved here")
 }
 
 test "a passed lesson is kept through a reload, and the last lesson leads back to the day" {

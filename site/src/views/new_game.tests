@@ -23,3 +23,23 @@ test "New game offers the next day once this one has begun, and day 1 after the 
   take_turns(tab, ["Wait"])
   expect offered_day(tab) == "1"
 }
+
+test "a new game needs a proper day, and canceling changes nothing" {
+  tab = open_tab("/")
+  tab.click("New game")
+  tab.click("Gus grabs the biggest tip")
+  tab.type(css("[inputmode]"), each("", "0", "soon"))
+  expect tab.is_disabled("Start")
+  tab.click("Cancel")
+  expect tab.is_visible("Day 1, against Juno, who answers every threat")
+}
+
+test "a bad day's number gets a sentence, which goes once the number is mended" {
+  tab = open_tab("/")
+  tab.click("New game")
+  tab.type(css("[inputmode]"), each("", "0", "x", "-3", "1.5", "{Int.max_value()}0"))
+  expect tab.texts(css("dialog [role=alert]"))
+    == ["That has to be a whole number, from 1 to about nine quintillion."]
+  tab.type(css("[inputmode]"), "7")
+  expect tab.count(css("dialog [role=alert]")) == 0 and tab.is_enabled("Start")
+}

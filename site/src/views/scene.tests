@@ -29,3 +29,13 @@ test "each excuse has a bubble, and a swap uses one up" {
   expect tab.count(css(".post_office .you .excuse")) == 1
   expect tab.count(css(".post_office .rival .excuse")) == 2
 }
+
+test "a swap is previewed, and then draws each person in the other's place" {
+  tab = open_tab("/")
+  (eve, dev) = (css(".bakery .person.you:has(.excuse)"), css(".bakery .person.stranger"))
+  eves_place = tab.attribute(eve, "style")
+  tab.hover("Swap Eve with Dev")
+  expect tab.count(css(".spotlight")) == 2
+  tab.click("Swap Eve with Dev")
+  expect tab.attribute(dev, "style") == eves_place and tab.count(css(".spotlight")) == 0
+}
