@@ -1,7 +1,7 @@
 import random
 import test_tabs { BrowserTab, css, role, wait }
 import ./page_helpers {
-  listed, move_buttons, open_window, start_day, tab_to, take_turns, turn_sorting_on,
+  listed, move_buttons, open_phone, open_window, start_day, tab_to, take_turns, turn_sorting_on,
 }
 
 with test_tabs
@@ -85,6 +85,17 @@ test "whenever keys change the order, whatever has the focus in a line is in vie
   expect times_sorted >= 5
 }
 
+test "on a phone, Enter alone brings the focus into view, though the switch was tapped" {
+  set_time_limit(120s)
+  tab = open_phone(320, 740)
+  turn_sorting_on(tab, by: :finger)
+  tab.press_in("Swap Ida with Gia", "enter")
+  wait(3s)
+  expect listed(tab).ends_with("Post office") and tab.count(css(".post_office:focus-within")) == 1
+  expect_focus_in_view(tab, 740)
+  expect 0.0 < tab.bounding_box(css(".post_office .board")).y < 740.0
+}
+
 test "after a tap or a click the page stays put, though the turn before was by keyboard" {
   set_time_limit(120s)
   tab = open_window(390, 800)
@@ -101,6 +112,20 @@ test "after a tap or a click the page stays put, though the turn before was by k
 
   // The coach's words, which are above the lines, may take one row more or less.
   expect (tab.bounding_box(css(".order-switch")).y - top).abs() < 25.0
+}
+
+test "after a tap, the next most urgent line comes to where you're looking" {
+  set_time_limit(120s)
+  tab = open_phone(320, 740)
+  turn_sorting_on(tab, by: :finger)
+  tab.tap("Swap Ida with Gia")
+  wait(500ms)
+  top = tab.bounding_box(css(".post_office")).y
+  wait(3s)
+  expect listed(tab).starts_with("Box office")
+
+  // The coach's words, which are above the lines, may take one row more or less.
+  expect (tab.bounding_box(css(".box_office")).y - top).abs() < 25.0
 }
 
 test "after clicks, one of the game's keys brings the focus into view, and an arrow key doesn't" {
@@ -120,18 +145,4 @@ test "after clicks, one of the game's keys brings the focus into view, and an ar
   } else {
     expect tab.bounding_box(css(focus_in_line)).y > 800.0
   }
-}
-
-test "a verdict comes into view when a key calls a drill from the last line" {
-  set_time_limit(120s)
-  (width, height) = each((390, 800), (700, 450), (320, 180))
-  tab = open_window(width, height)
-  start_day(tab, 1)
-  turn_sorting_on(tab, by: :keyboard)
-  tab.click("Drills")
-  tab.press_in("Advance to serve Abe", each("enter", "space", "w"))
-  wait(1s)
-  expect listed(tab).starts_with("Station")
-  (bar, ruling) = (tab.bounding_box(css(".scoreboard")), tab.bounding_box(css(".ruling h2")))
-  expect max(bar.y + bar.height, 0.0) <= ruling.y <= F64(height) - ruling.height
 }

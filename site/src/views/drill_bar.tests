@@ -1,7 +1,5 @@
 import test_tabs { BrowserTab, css, open_tab, wait }
-import ../page_helpers {
-  layout_widths, open_drill, open_window, readings, record_on, take_turns, verdict_on,
-}
+import ../page_helpers { layout_widths, open_drill, readings, record_on, take_turns, verdict_on }
 
 with test_tabs
 
@@ -185,14 +183,5 @@ test "every stage of a drill fits every layout, even with the longest number" {
       tab.resize(width, 740)
       expect not tab.overflows_horizontally(css("html, .panel, .panel button, .line, .cover"))
     }
-  }
-}
-
-test "on a phone, a call in the last line brings the verdict and Next drill into view" {
-  tab = open_window(320, 740)
-  take_turns(tab, ["Drills", "Advance to serve Abe"])
-  bar = tab.bounding_box(css(".scoreboard"))
-  for box in tab.bounding_boxes(css(".ruling, .drills .primary")) {
-    expect box.y >= bar.y + bar.height and box.y + box.height <= 740.0
   }
 }

@@ -1,7 +1,7 @@
 import test_tabs { BrowserTab, css, open_tab, wait }
 import ../page_helpers {
-  follow_the_solver, listed, move_buttons_at, open_drill, order_switch, readings, record_on,
-  sentence, shops, take_turns, verdict_on,
+  follow_the_solver, listed, move_buttons_at, open_drill, open_phone, open_window, order_switch,
+  readings, record_on, sentence, shops, start_day, take_turns, turn_sorting_on, verdict_on,
 }
 
 with test_tabs
@@ -133,4 +133,43 @@ test "a retry goes back to the drill's position, where the coach still sees the 
     == ["Threats to answer: 0 of 1 right", "Threats to ignore: 0 of 0 right", "Missed (1)"]
   take_turns(tab, ["Missed (1)"])
   expect_covered(tab)
+}
+
+// All of each match is in the window, and below the scoreboard.
+fn expect_in_view(tab: BrowserTab, selector: Str, window_height: Int) {
+  bar = tab.bounding_box(css(".scoreboard"))
+  for box in tab.bounding_boxes(css(selector)) {
+    expect max(bar.y + bar.height, 0.0) <= box.y <= F64(window_height) - box.height
+  }
+}
+
+test "on a phone, a call in the last line brings the verdict and Next drill into view" {
+  tab = open_window(320, 740)
+  take_turns(tab, ["Drills", "Advance to serve Abe"])
+  expect_in_view(tab, ".ruling, .drills .primary", 740)
+}
+
+test "on a phone, a verdict comes into view though the line that you called in changes places" {
+  set_time_limit(120s)
+  tab = open_phone(320, 740)
+  turn_sorting_on(tab, by: :finger)
+  tab.tap("Drills")
+  label = each("Advance to serve Abe", "Advance to serve Ida and Jo")
+  if each(true, false) { tab.tap(label) } else { tab.press_in(label, "enter") }
+  wait(2s)
+  expect listed(tab).starts_with("Station") and listed(tab).ends_with("Post office")
+  expect_in_view(tab, ".ruling", 740)
+}
+
+test "a verdict comes into view when a key calls a drill from the last line" {
+  set_time_limit(120s)
+  (width, height) = each((390, 800), (700, 450), (320, 180))
+  tab = open_window(width, height)
+  start_day(tab, 1)
+  turn_sorting_on(tab, by: :keyboard)
+  tab.click("Drills")
+  tab.press_in("Advance to serve Abe", each("enter", "space", "w"))
+  wait(1s)
+  expect listed(tab).starts_with("Station")
+  expect_in_view(tab, ".ruling h2", height)
 }

@@ -1,4 +1,4 @@
-import test_tabs { BrowserTab, css, open_tab, wait }
+import test_tabs { BrowserTab, css, open_tab }
 import ../page_helpers {
   listed, open_phone, open_window, order_switch, take_turns, turn_sorting_on,
 }
@@ -44,30 +44,6 @@ test "a button keeps the focus, and its own line's move, whichever way that line
   expect tab.has_text(css(".news"), news)
 }
 
-test "on a phone, the keyboard's focus stays in view as its line goes to the bottom" {
-  set_time_limit(120s)
-  tab = open_phone(320, 740)
-  turn_sorting_on(tab, by: :finger)
-  tab.press_in("Swap Ida with Gia", "enter")
-  wait(3s)
-  expect listed(tab).ends_with("Post office") and focused_line(tab) == "Post office"
-  expect 0.0 < tab.bounding_box(css(".post_office .board")).y < 740.0
-}
-
-test "after a tap, the next most urgent line comes to where you're looking" {
-  set_time_limit(120s)
-  tab = open_phone(320, 740)
-  turn_sorting_on(tab, by: :finger)
-  tab.tap("Swap Ida with Gia")
-  wait(500ms)
-  top = tab.bounding_box(css(".post_office")).y
-  wait(3s)
-  expect listed(tab).starts_with("Box office")
-
-  // The coach's words, which are above the lines, may take one row more or less.
-  expect (tab.bounding_box(css(".box_office")).y - top).abs() < 25.0
-}
-
 test "the switch takes one row of a small phone, right above the lines, even with a drill's note" {
   set_time_limit(120s)
   tab = open_phone(320, 740)
@@ -78,17 +54,4 @@ test "the switch takes one row of a small phone, right above the lines, even wit
     expect row.height < 30.0 and 0.0 < first.y - (row.y + row.height) < 15.0
     expect not tab.overflows_horizontally(css("html, .order-switch"))
   }
-}
-
-test "on a phone, a verdict comes into view though the line that you called in changes places" {
-  set_time_limit(120s)
-  tab = open_phone(320, 740)
-  turn_sorting_on(tab, by: :finger)
-  tab.tap("Drills")
-  label = each("Advance to serve Abe", "Advance to serve Ida and Jo")
-  if each(true, false) { tab.tap(label) } else { tab.press_in(label, "enter") }
-  wait(2s)
-  expect listed(tab).starts_with("Station") and listed(tab).ends_with("Post office")
-  (bar, ruling) = (tab.bounding_box(css(".scoreboard")), tab.bounding_box(css(".ruling")))
-  expect ruling.y >= bar.y + bar.height and ruling.y + ruling.height <= 740.0
 }
