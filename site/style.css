@@ -48,8 +48,10 @@ h2, h3 { font-family: var(--font-heading) }
   line-height: 1.4;
 }
 
+.panel header { display: flex; align-items: center; justify-content: space-between; gap: .5rem }
 .panel :is(p, h2, h3) { margin: 0 }
 .panel h2 { font-size: 1.15rem; line-height: 1.25 }
+.panel h3 { font-size: 1rem; line-height: 1.25 }
 
 .controls { display: flex; gap: .4rem }
 .controls button { flex: auto; white-space: nowrap }
@@ -66,10 +68,6 @@ h2, h3 { font-family: var(--font-heading) }
 @media (prefers-reduced-motion: reduce) {
   * { animation: none !important; transition: none !important }
 }
-
-/* An estimate is dashed wherever it appears, and whatever has been solved is solid. */
-.certainty { padding: 0 .5rem; border: 1px dashed var(--hot); border-radius: 1rem; color: var(--hot); font-size: .72rem; font-weight: 700; white-space: nowrap }
-.certainty.solved { border: 1px solid var(--ink); background: var(--ink); color: white }
 
 .chart { display: block; width: 100%; max-width: 26rem; margin-inline: auto; overflow: visible }
 .chart text { fill: var(--faint); font-size: 10.5px }

@@ -89,9 +89,16 @@ spec fn is_first_choice(position: Position, turn: Turn) -> Bool {
   }
 }
 
-pub fn Advice.label(self) -> Str {
-  if self is :solved(_) { "Solved" } else { "Estimate" }
+pub table Certainty | label: Str {
+  estimate          | "Estimate"
+  solved            | "Solved"
 }
+
+pub fn Advice.certainty(self) -> Certainty {
+  if self is :solved(_) { :solved } else { :estimate }
+}
+
+pub fn Advice.label(self) -> Str { @certainty().label }
 
 pub fn Advice.turn(self) -> Turn {
   match self {

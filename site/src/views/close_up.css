@@ -1,4 +1,4 @@
-header { display: flex; align-items: center; justify-content: space-between; gap: .3rem }
+.close-up header { gap: .3rem }
 header :global([role="tablist"]) { gap: 0; margin: 0 }
 header :global([role="tab"]) { min-height: 1.8rem; height: auto; padding: .2rem .5rem }
 section :global([role="tabpanel"]) { margin: 0; padding: 0 }

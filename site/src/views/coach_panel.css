@@ -1,6 +1,3 @@
-header { display: flex; align-items: center; justify-content: space-between; gap: .5rem }
-h3 { font-size: 1rem; line-height: 1.25 }
-
 .advice { display: grid; gap: .35rem; align-content: start }
 .advice h3 { color: var(--hot); font-size: 1.1rem }
 

@@ -5,6 +5,7 @@ import ../session
 import ../shown_advice
 import ../turns
 import ../words { move_label }
+import ./labeled_header { LabeledHeader }
 
 pub view CoachPanel() {
   <section class="panel coach" aria-label="Coach" tabindex="-1">
@@ -31,7 +32,7 @@ pub view CoachPanel() {
     </div>
     if session.history.your_last_step() is some(step) and step.mark is some(mark) {
       <div class="mark" class.costly={mark.cost() > 0}>
-        <header><h3>"Your last turn"</h3><span class="certainty solved">"Solved"</span></header>
+        <LabeledHeader certainty={:solved}><h3>"Your last turn"</h3></LabeledHeader>
         <p>{describe_mark(step, mark)}</p>
       </div>
     }
@@ -42,10 +43,7 @@ view Recommendation(advice: Advice, reason: Reason) {
   position = session.history.now
   remark = explain(position, reason, turns.rival.title)
 
-  <header>
-    <h3>{remark.headline}</h3>
-    <span class="certainty" class.solved={advice is :solved(_)}>{advice.label()}</span>
-  </header>
+  <LabeledHeader certainty={advice.certainty()}><h3>{remark.headline}</h3></LabeledHeader>
   <p>"{remark.detail} {forecast(advice)}"</p>
   if shown_advice.shown_turn is some(:act(at, move)) {
     <p><b>"{move_label(position.game.lines[at], move)}."</b></p>

@@ -1,6 +1,4 @@
-header { display: flex; align-items: center; justify-content: space-between; gap: .5rem }
 h2 { outline: none }
-h3 { font-size: 1rem; line-height: 1.25 }
 
 .ruling, .reading { display: grid; gap: .3rem }
 .ruling { padding: .5rem .6rem; border-radius: 8px; background: #e5f2ee }

@@ -4,6 +4,7 @@ import ../drills { Drill }
 import ../history { Step }
 import ../signs { the }
 import ../words { signed, turn_taken }
+import ./labeled_header { LabeledHeader }
 
 pub view Question(drill: Drill) {
   site = the(drill.position.game.lines[drill.threat].counter)
@@ -21,11 +22,10 @@ pub view Verdict(drill: Drill, step: Step, on.play_out) {
 
   <section class="panel call" aria-label="Verdict">
     <div class="ruling" class.wrong={call != drill.right_call()}>
-      <header>
+      <LabeledHeader certainty={:solved}>
         // On a phone, the focus brings the verdict into view from whichever line you moved in.
         <h2 tabindex="-1" autofocus>{drill_verdict(drill, step.turn)}</h2>
-        <span class="certainty solved">"Solved"</span>
-      </header>
+      </LabeledHeader>
       <p>"Answering is worth {signed(drill.answering)}, and ignoring {signed(drill.ignoring)}."</p>
       <p>
         "You {turn_taken(step.before.game, step.turn)}, which {call.name}s the threat."
@@ -33,7 +33,7 @@ pub view Verdict(drill: Drill, step: Step, on.play_out) {
       </p>
     </div>
     <div class="reading">
-      <header><h3>{remark.headline}</h3><span class="certainty">"Estimate"</span></header>
+      <LabeledHeader certainty={:estimate}><h3>{remark.headline}</h3></LabeledHeader>
       <p>{remark.detail}</p>
     </div>
     <div class="controls">
