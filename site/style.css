@@ -13,9 +13,15 @@
   --you: #0d6f73;
   --rival: #b0305c;
   --hot: #c2490b;
+  --good-tint: #e5f2ee;
+  --costly-tint: #fbeadc;
+  --highlight-tint: #fff6d8;
+  --highlight-edge: #e6cd7e;
+  --button-edge: #d3c5ab;
+  --backdrop: #f5eee0;
 }
 
-html, body, .page { background: #f5eee0; color: var(--ink) }
+html, body, .page { background: var(--backdrop); color: var(--ink) }
 h2, h3 { font-family: var(--font-heading) }
 
 .you { --side: var(--you) }
@@ -55,8 +61,8 @@ h2, h3 { font-family: var(--font-heading) }
 
 .controls { display: flex; gap: .4rem }
 .controls button { flex: auto; white-space: nowrap }
-.controls button:not(.primary) { border: 1px solid #d3c5ab; background: white }
-.controls button:not(.primary, :disabled, [aria-disabled="true"]):hover { background: #fff6d8 }
+.controls button:not(.primary) { border: 1px solid var(--button-edge); background: white }
+.controls button:not(.primary, :disabled, [aria-disabled="true"]):hover { background: var(--highlight-tint) }
 
 /* The button that you pressed to call a drill. */
 .page button.taken[aria-disabled] { border-color: var(--you); background: var(--you); color: white; box-shadow: 0 0 0 3px #0d6f7344; opacity: 1 }

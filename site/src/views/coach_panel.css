@@ -6,5 +6,5 @@
 @media (width <= 40rem) { .roomy { min-height: 7.8rem } }
 @media (40rem < width <= 74rem) { .roomy { min-height: 6.4rem } }
 
-.mark { padding: .4rem .6rem; border-radius: 8px; background: #e5f2ee }
-.mark.costly { background: #fbeadc }
+.mark { padding: .4rem .6rem; border-radius: 8px; background: var(--good-tint) }
+.mark.costly { background: var(--costly-tint) }

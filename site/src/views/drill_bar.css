@@ -5,8 +5,8 @@
   gap: .4rem .8rem;
   margin-bottom: .3rem;
   padding-block: .45rem;
-  border-color: #e6cd7e;
-  background: #fff6d8;
+  border-color: var(--highlight-edge);
+  background: var(--highlight-tint);
   outline: none;
 }
 
@@ -15,7 +15,7 @@
 .tallies li { margin: 0 }
 form { display: flex; flex-direction: row; gap: .4rem; margin: 0 }
 form input { width: 5rem }
-form button { border: 1px solid #d3c5ab; background: white }
+form button { border: 1px solid var(--button-edge); background: white }
 .refusal { width: 100%; text-align: end }
 
 @media (max-width: 30rem) {

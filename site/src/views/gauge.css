@@ -51,7 +51,7 @@ dd { margin: 0; color: var(--side, var(--ink)); font-size: 1.05rem; font-weight:
   min-height: 4.75rem;
   margin: .3rem;
   border-radius: 7px;
-  background: repeating-linear-gradient(135deg, #f5eee0 0 8px, var(--paper) 8px 16px);
+  background: repeating-linear-gradient(135deg, var(--backdrop) 0 8px, var(--paper) 8px 16px);
   color: var(--faint);
   font-size: .8rem;
 }

@@ -4,7 +4,7 @@
 .help h3 { margin-top: .9rem; font-size: 1.1rem }
 .help li { margin: 0 }
 
-.cast { display: grid; grid-template-columns: repeat(4, 1fr); padding: .5rem; border-radius: 10px; background: #f5eee0 }
+.cast { display: grid; grid-template-columns: repeat(4, 1fr); padding: .5rem; border-radius: 10px; background: var(--backdrop) }
 figure { margin: 0; text-align: center }
 figure svg { width: 4rem; margin-inline: auto }
 figcaption { margin: 0; font-size: .78rem; line-height: 1.2 }

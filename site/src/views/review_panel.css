@@ -1,7 +1,7 @@
 .review { animation: appear .6s }
 .review h2 { font-size: 1.6rem }
 .exact { fill: none; stroke: var(--ink); stroke-width: 2.5; stroke-linejoin: round }
-.slip { padding: .4rem .6rem; border-radius: 8px; background: #fbeadc; font-size: .82rem }
+.slip { padding: .4rem .6rem; border-radius: 8px; background: var(--costly-tint); font-size: .82rem }
 .receipts :global(:is(tr, td)) { height: auto; padding-block: .15rem }
 
 @media (max-width: 30rem) {

@@ -3,7 +3,7 @@
 .pavement { fill: var(--pavement) }
 
 .wall { fill: color-mix(in srgb, var(--shop) 32%, white) }
-.window { fill: #fff6d8; stroke: var(--shop); stroke-width: 1.5; transition: fill .6s }
+.window { fill: var(--highlight-tint); stroke: var(--shop); stroke-width: 1.5; transition: fill .6s }
 .closed .window { fill: #d9d6d2 }
 .door, .awning { fill: var(--shop) }
 .awning.pale { fill: #fff; stroke: #0001 }
