@@ -1,7 +1,33 @@
-import test_tabs { BrowserTab, css, open_tab }
-import ./page_helpers { layout_widths, open_window, start_day, take_turns }
+import test_tabs { BrowserTab, css, open_tab, wait }
+import ./page_helpers { figures, layout_widths, open_window, readings, start_day, take_turns }
 
 with test_tabs
+
+test "day 1's first turn goes as README.md tells it" {
+  tab = open_tab("/")
+  expect tab.is_visible("Day 1, against Juno, who answers every threat")
+  expect readings(tab) == ["≈ 2", "≈ 7", "≈ 3.5", "≈ 5", "≈ 4.5"]
+  expect figures(tab, "Go 1st") == ["−2", "−1", "0", "+3", "+18"]
+  expect figures(tab, "Go 2nd") == ["−6", "−3", "−5", "−3", "+10"]
+  expect figures(tab, "As it stands") == ["−2", "−3", "−3", "+3", "+12"]
+  expect tab.texts(css(".advice :is(h3, .certainty, p)")) == [
+    "Play at the post office",
+    "Estimate",
+    "Moving there first is worth about 7, and no line is more urgent. "
+      + "You should finish about 8.3 ahead.",
+  ]
+
+  tab.click("Show the move")
+  tab.hover(css(".suggested"))
+  expect tab.name_of(css(".suggested")) == "Swap Ida with Gia" and readings(tab)[1] == "7 → 6"
+  tab.click(css(".suggested"))
+  expect tab.name_of(css(".post_office .scene")).starts_with("Ida, your client, tip 15, 1 excuse.")
+  expect tab.texts(css(".mark p")) == ["Nothing was better."]
+  wait(1s)
+  expect tab.texts(css(".news")) == ["Juno swapped Jo with Hal at the post office. Your turn."]
+  expect readings(tab) == ["≈ 2", "Settled", "≈ 3.5", "≈ 5", "≈ 4.5"]
+  expect tab.texts(css(".advice h3")) == ["Play at the box office"]
+}
 
 test "the page survives random use" {
   set_time_limit(120s)
